@@ -1,0 +1,20 @@
+# Notes
+
+## Open questions
+- **Should a restriction that causes a clash be refused?** SPEC.md only says that it's reported. It's
+  stored, since otherwise a department could block the organization's new cap. The levels that are
+  left with no legal value get the clash in place of a value until one side is lifted.
+- **Is a department's preference handed down?** SPEC.md only gives preferences to people. Here any
+  level may have one, and a level with none takes the closest one above it, or else the default.
+
+## Rules that must always hold
+1. My effective value satisfies every restriction at my level and at every level above me.
+2. A lower level can never widen a limit.
+3. I get what I asked for whenever it's permitted. Otherwise I get the permitted value that the
+   setting's policy says.
+4. No restriction changes my saved preference, so lifting the restriction brings it back.
+5. A clash is reported exactly when no legal value is left, and it names only the levels and
+   restrictions that take part in it.
+6. Every adjustment names a level whose restriction really ruled out the value before it, and the
+   adjustments lead from my preference to my effective value.
+7. A preview changes nothing, and lists exactly those whose value the change would alter.

@@ -1,0 +1,2 @@
+# limits
+Combines restrictions from several levels of authority, and finds each setting's effective value.

@@ -1,0 +1,3 @@
+// Combines restrictions from several levels of authority, and finds each setting's effective value.
+
+pub module
