@@ -1,0 +1,70 @@
+// Values, and what each kind of restriction means. The claims in the other modules all rest on
+// `Restriction.permits`.
+
+// Two lists are the same value only if they have the same members in the same order.
+pub type Value = number(Int) | choice(Text) | list(List<Text>)
+
+pub type StepSize = Int where it >= 1
+
+pub type Restriction =
+  | at_least(Int)
+  | at_most(Int)
+  | step(size: StepSize, origin: Int)  // `:step(10, origin: 5)` permits -5, 5, 15, 25 and so on.
+  | only_numbers(List<Int>)
+  | only_choices(List<Text>)
+  | only_members(List<Text>)
+  | require_members(List<Text>)
+  | force(Value)
+
+// A restriction, and the level that imposes it.
+pub data Rule { level: Text, restriction: Restriction }
+
+// Whether a value satisfies this restriction. A value of another kind never does.
+pub fn Restriction.permits(self, value: Value) -> Bool {
+  match self {
+    :at_least(low) => value is :number(n) and n >= low
+    :at_most(high) => value is :number(n) and n <= high
+    :step(size, origin) => value is :number(n) and (i128(n) - origin) % size == 0
+    :only_numbers(numbers) => value is :number(n) and numbers.has(n)
+    :only_choices(choices) => value is :choice(choice) and choices.has(choice)
+    :only_members(pool) => value is :list(members) and members.all(member => pool.has(member))
+    :require_members(needed) => value is :list(members) and needed.all(one => members.has(one))
+    :force(forced) => value == forced
+  }
+}
+
+pub spec fn satisfies(value: Value, rules: [Rule]) -> Bool {
+  every rule in rules { rule.restriction.permits(value) }
+}
+
+Value is Shown {
+  fn text(self) -> Text {
+    match self {
+      :number(n) => "{n}"
+      :choice(choice) => choice
+      :list(members) => bracketed(members)
+    }
+  }
+}
+
+Restriction is Shown {
+  fn text(self) -> Text {
+    match self {
+      :at_least(low) => "requires at least {low}"
+      :at_most(high) => "allows at most {high}"
+      :step(size, 0) => "requires steps of {size}"
+      :step(size, origin) => "requires steps of {size} from {origin}"
+      :only_numbers(numbers) => "allows only {bracketed(numbers.map(n => "{n}"))}"
+      :only_choices(choices) => "allows only {bracketed(choices)}"
+      :only_members(pool) => "allows only the members {bracketed(pool)}"
+      :require_members(needed) => "requires the members {bracketed(needed)}"
+      :force(forced) => "forces {forced}"
+    }
+  }
+}
+
+Rule is Shown {
+  fn text(self) -> Text { "{@level} {@restriction}" }
+}
+
+fn bracketed(items: [Text]) -> Text { "[{items.join(", ")}]" }
