@@ -1,0 +1,130 @@
+// The numbers that any mix of bounds and steps leaves, held without listing them.
+
+import ./congruence { solve, solves }
+import ./divisibility { adding_a_multiple, divides, divides_its_multiple, scaling_both }
+import ./restriction { StepSize }
+
+// Two steps can combine into a stride that's too large for an Int.
+type Stride = i128 where 1 <= it <= u64.max_value()
+
+// `first`, `first + stride` and so on, as far as `high`. A range is never empty.
+pub type Range { pub readonly first: Int, high: Int, stride: Stride } where first <= high
+
+pub fn Range.everything() -> Range {
+  claim every n: Int { result.has(n) }
+
+  Range { first: Int.min_value(), high: Int.max_value(), stride: 1 }
+}
+
+pub fn Range.has(self, n: Int) -> Bool {
+  @first <= n <= @high and (i128(n) - @first) % @stride == 0
+}
+
+// Returns the greatest member that's no more than the limit.
+pub fn Range.floor(self, limit: Int) -> Int? {
+  claim if result is some(found) { @has(found) and found <= limit }
+  claim every n: Int {
+    if @has(n) and n <= limit { result is some(found) and n <= found }
+  }
+
+  if limit < @first { return none }
+  top = i128(min(limit, @high))
+  Int(top - (top - @first) % @stride)
+}
+
+// Returns the least member that's no less than the limit.
+pub fn Range.ceiling(self, limit: Int) -> Int? {
+  claim if result is some(found) { @has(found) and found >= limit }
+  claim every n: Int {
+    if @has(n) and n >= limit { result is some(found) and n >= found }
+  }
+
+  below = @floor(limit) else return @first
+  if below == limit { return limit }
+  next = below + @stride
+  prove every n: Int { divides(@stride, n - @first) == divides(@stride, n - below) } by {
+    adding_a_multiple(@stride, n - below, 1, below - @first, n - @first)
+  }
+
+  if next > @high { none } else { Int(next) }
+}
+
+pub fn Range.at_most(self, high: Int) -> Range? {
+  claim every n: Int { holds(result, n) == (@has(n) and n <= high) }
+
+  if high < @first { none } else { Range { ..self, high: min(@high, high) } }
+}
+
+pub fn Range.at_least(self, low: Int) -> Range? {
+  claim every n: Int { holds(result, n) == (@has(n) and n >= low) }
+
+  first = try @ceiling(low)
+  prove every n: Int { divides(@stride, n - @first) == divides(@stride, n - first) } by {
+    adding_a_multiple(@stride, n - first, 1, first - @first, n - @first)
+  }
+
+  Range { ..self, first }
+}
+
+// Keeps the members that are a whole number of steps from the origin.
+pub fn Range.on_step(self, size: StepSize, origin: Int) -> Range? {
+  claim every n: Int { holds(result, n) == (@has(n) and divides(size, n - origin)) }
+
+  // The member `first + k * stride` is on the step for just these values of k.
+  positions = solve(@stride, i128(origin) - @first, size)
+  prove every n: Int {
+    if @has(n) {
+      divides(size, n - origin) == solves(@position(n), @stride, origin - @first, size)
+    }
+  }
+
+  found = try positions
+  @every_nth(found.least, found.period)
+}
+
+// Keeps the members at the positions `start`, `start + period` and so on.
+fn Range.every_nth(self, start: i128, period: congruence.Modulus) -> Range? {
+  require 0 <= start < period
+  claim every n: Int {
+    holds(result, n) == (@has(n) and divides(period, @position(n) - start))
+  }
+
+  first = @first + start * @stride
+  stride = @stride * period
+  prove every n: Int {
+    (n >= first and divides(stride, n - first))
+      == (n >= @first and divides(@stride, n - @first) and divides(period, @position(n) - start))
+  } by {
+    strides_multiply(n - @first, @stride, start, period)
+  }
+
+  if first > @high { return none }
+
+  // A lone member needs no stride, and keeping one would let it grow with each further step.
+  if stride > @high - first {
+    return Range { first: Int(first), high: Int(first), stride: 1 }
+  }
+
+  Range { first: Int(first), high: @high, stride }
+}
+
+pub spec fn holds(range: Range?, n: Int) -> Bool { range is some(found) and found.has(n) }
+
+spec fn Range.position(self, n: Int) -> Int { (n - @first) / @stride }
+
+proof fn strides_multiply(offset: Int, stride: Int, start: Int, period: Int) {
+  require stride > 0, 0 <= start < period
+  claim (offset >= start * stride and divides(stride * period, offset - start * stride))
+    == (offset >= 0 and divides(stride, offset) and divides(period, offset / stride - start))
+
+  rest = offset - start * stride
+  if divides(stride * period, rest) {
+    divides_its_multiple(stride, rest / (stride * period) * period + start, offset)
+  }
+
+  if divides(stride, offset) {
+    prove stride * (offset / stride - start) == rest
+    scaling_both(period, offset / stride - start, stride)
+    prove if offset >= 0 and divides(period, offset / stride - start) { offset / stride >= start }
+  }
+}
