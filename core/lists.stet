@@ -1,0 +1,64 @@
+// The lists that are left when some members are required and others are ruled out.
+
+// The lists that have every required member, and none from outside the pool, if there's a pool.
+pub type Lists { pub readonly required: Set<Text>, pub readonly pool: Set<Text>? }
+  // There's always at least one such list.
+  claim every member in @required { admits(@pool, member) }
+
+pub fn Lists.everything() -> Lists {
+  claim every members: List<Text> { result.has(members) }
+
+  Lists { required: Set(), pool: none }
+}
+
+pub fn Lists.has(self, members: [Text]) -> Bool {
+  claim result
+    == ((every member in @required { members.has(member) })
+      and every member in members { admits(@pool, member) })
+
+  Set.of(members).has_all(@required) and members.all(member => admits(@pool, member))
+}
+
+pub fn Lists.requiring(self, needed: [Text]) -> Lists? {
+  claim every members: List<Text> {
+    holds(result, members) == (@has(members) and every member in needed { members.has(member) })
+  }
+
+  if not needed.all(member => admits(@pool, member)) { return none }
+  Lists { ..self, required: @required.union(Set.of(needed)) }
+}
+
+pub fn Lists.limited_to(self, offered: [Text]) -> Lists? {
+  claim every members: List<Text> {
+    holds(result, members) == (@has(members) and every member in members { offered.has(member) })
+  }
+
+  pool = Set.of(offered.filter(member => admits(@pool, member)))
+  if not pool.has_all(@required) { return none }
+  Lists { ..self, pool }
+}
+
+// Drops the members that are ruled out, and adds the missing required ones at the end.
+pub fn Lists.repair(self, wanted: [Text]) -> List<Text> {
+  claim @has(result)
+  claim if @has(wanted) { result == wanted }
+  claim every other: List<Text> {
+    if @has(other) { changes_no_more(wanted, result, other) }
+  }
+
+  present = Set.of(wanted)
+  kept = wanted.filter(member => admits(@pool, member))
+  kept + @required.keys().filter(member => not present.has(member))
+}
+
+// Whether each member that `chosen` adds or drops is added or dropped by `other` too.
+pub spec fn changes_no_more(wanted: [Text], chosen: [Text], other: [Text]) -> Bool {
+  (every member in chosen { wanted.has(member) or other.has(member) })
+    and every member in wanted { chosen.has(member) or not other.has(member) }
+}
+
+pub spec fn holds(lists: Lists?, members: [Text]) -> Bool {
+  lists is some(found) and found.has(members)
+}
+
+fn admits(pool: Set<Text>?, member: Str) -> Bool { pool?.has(member) else true }
