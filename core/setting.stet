@@ -1,0 +1,69 @@
+// A setting's declaration, and the values and restrictions that make sense for it.
+
+import ./policy { Policy }
+import ./problem { Problem }
+import ./restriction { Restriction, Value }
+
+// A choice's options are in order from lowest to highest, which is what a policy goes by.
+pub type Kind = number | choice(options: Set<Text>) | list
+
+// One list isn't above or below another.
+pub type ListPolicy = Policy where it is :nearest | :reset
+
+pub type Setting {
+  pub readonly kind: Kind,
+  pub readonly default: Value,
+  pub readonly policy: Policy,
+}
+  claim @kind.has(@default)
+
+pub fn Setting.number(default: Int, policy: Policy) -> Setting {
+  Setting { kind: :number, default: :number(default), policy }
+}
+
+// List the options from lowest to highest.
+pub fn Setting.choice(options: [Text], default: Str, policy: Policy) -> Setting fails Problem {
+  var distinct = Set<Text>()
+  for option in options {
+    // An option with two positions would leave it unclear which way is down.
+    if not distinct.add(option) { fail :duplicate_option(option) }
+  }
+
+  if not distinct.has(default) { fail :unknown_option(default) }
+  Setting { kind: :choice(distinct), default: :choice(default), policy }
+}
+
+pub fn Setting.list(default: [Text], policy: ListPolicy) -> Setting {
+  Setting { kind: :list, default: :list(default), policy }
+}
+
+pub spec fn Kind.has(self, value: Value) -> Bool {
+  match self {
+    :number => value is :number(_)
+    :choice(options) => value is :choice(choice) and options.has(choice)
+    :list => value is :list(_)
+  }
+}
+
+pub fn Kind.check_value(self, value: Value) fails Problem {
+  claim succeeds == @has(value)
+
+  match (self, value) {
+    (:number, :number(_)) | (:list, :list(_)) => {}
+    (:choice(options), :choice(choice)) => if not options.has(choice) {
+      fail :unknown_option(choice)
+    }
+    else => fail :wrong_kind(@name)
+  }
+}
+
+// A misspelled option is refused, since it would silently rule out the one that was meant.
+pub fn Kind.check_restriction(self, restriction: Restriction) fails Problem {
+  match (self, restriction) {
+    (_, :force(value)) => @check_value(value)
+    (:number, :at_least(_) | :at_most(_) | :step(_, _) | :only_numbers(_)) => {}
+    (:choice(_), :only_choices(choices)) => for choice in choices { @check_value(:choice(choice)) }
+    (:list, :only_members(_) | :require_members(_)) => {}
+    else => fail :wrong_kind(@name)
+  }
+}
