@@ -11,10 +11,13 @@ pub fn Lists.everything() -> Lists {
   Lists { required: Set(), pool: none }
 }
 
-pub fn Lists.has(self, members: [Text]) -> Bool {
-  claim result
-    == ((every member in @required { members.has(member) })
-      and every member in members { admits(@pool, member) })
+pub spec fn Lists.has(self, members: [Text]) -> Bool {
+  (every member in @required { members.has(member) })
+    and every member in members { admits(@pool, member) }
+}
+
+pub fn Lists.permits(self, members: [Text]) -> Bool {
+  claim result == @has(members)
 
   Set.of(members).has_all(@required) and members.all(member => admits(@pool, member))
 }

@@ -50,13 +50,17 @@ pub fn Range.ceiling(self, limit: Int) -> Int? {
 }
 
 pub fn Range.at_most(self, high: Int) -> Range? {
-  claim every n: Int { holds(result, n) == (@has(n) and n <= high) }
+  claim every n: Int {
+    (result is some(left) and left.has(n)) == (@has(n) and n <= high)
+  }
 
   if high < @first { none } else { Range { ..self, high: min(@high, high) } }
 }
 
 pub fn Range.at_least(self, low: Int) -> Range? {
-  claim every n: Int { holds(result, n) == (@has(n) and n >= low) }
+  claim every n: Int {
+    (result is some(left) and left.has(n)) == (@has(n) and n >= low)
+  }
 
   first = try @ceiling(low)
   prove every n: Int { divides(@stride, n - @first) == divides(@stride, n - first) } by {
@@ -68,7 +72,9 @@ pub fn Range.at_least(self, low: Int) -> Range? {
 
 // Keeps the members that are a whole number of steps from the origin.
 pub fn Range.on_step(self, size: StepSize, origin: Int) -> Range? {
-  claim every n: Int { holds(result, n) == (@has(n) and divides(size, n - origin)) }
+  claim every n: Int {
+    (result is some(left) and left.has(n)) == (@has(n) and (n - origin) % size == 0)
+  }
 
   // The member `first + k * stride` is on the step for just these values of k.
   positions = solve(@stride, i128(origin) - @first, size)
@@ -86,7 +92,7 @@ pub fn Range.on_step(self, size: StepSize, origin: Int) -> Range? {
 fn Range.every_nth(self, start: i128, period: congruence.Modulus) -> Range? {
   require 0 <= start < period
   claim every n: Int {
-    holds(result, n) == (@has(n) and divides(period, @position(n) - start))
+    (result is some(left) and left.has(n)) == (@has(n) and divides(period, @position(n) - start))
   }
 
   first = @first + start * @stride
@@ -107,8 +113,6 @@ fn Range.every_nth(self, start: i128, period: congruence.Modulus) -> Range? {
 
   Range { first: Int(first), high: @high, stride }
 }
-
-pub spec fn holds(range: Range?, n: Int) -> Bool { range is some(found) and found.has(n) }
 
 spec fn Range.position(self, n: Int) -> Int { (n - @first) / @stride }
 

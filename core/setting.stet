@@ -5,7 +5,8 @@ import ./problem { Problem }
 import ./restriction { Restriction, Value }
 
 // A choice's options are in order from lowest to highest, which is what a policy goes by.
-pub type Kind = number | choice(options: Set<Text>) | list
+pub type Options = Set<Text> where not it.is_empty()
+pub type Kind = number | choice(Options) | list
 
 // One list isn't above or below another.
 pub type ListPolicy = Policy where it is :nearest | :reset
