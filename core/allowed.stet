@@ -56,7 +56,7 @@ internal fn Allowed.narrowed(self, restriction: Restriction) -> Allowed? {
 
   match (self, restriction) {
     (_, :force(value)) => if @permits(value) { :forced(value) } else { none }
-    (:forced(value), _) => if restriction.permits(value) { :forced(value) } else { none }
+    (:forced(value), _) => if restriction.permits(value) { :forced(copy value) } else { none }
     (:range(range), :at_least(low)) => :range(try range.at_least(low))
     (:range(range), :at_most(high)) => :range(try range.at_most(high))
     (:range(range), :step(size, origin)) => :range(try range.on_step(size, origin))

@@ -28,7 +28,7 @@ pub fn Lists.requiring(self, needed: [Text]) -> Lists? {
   }
 
   if not needed.all(member => admits(@pool, member)) { return none }
-  Lists { ..self, required: @required.union(Set.of(needed)) }
+  Lists { required: (copy @required).union(Set.of(needed)), pool: copy @pool }
 }
 
 pub fn Lists.limited_to(self, offered: [Text]) -> Lists? {
@@ -38,7 +38,7 @@ pub fn Lists.limited_to(self, offered: [Text]) -> Lists? {
 
   pool = Set.of(offered.filter(member => admits(@pool, member)))
   if not pool.has_all(@required) { return none }
-  Lists { ..self, pool }
+  Lists { required: copy @required, pool }
 }
 
 // Drops the members that are ruled out, and adds the missing required ones at the end.

@@ -2,7 +2,7 @@
 
 import ./policy { Policy }
 import ./problem { Problem }
-import ./restriction { Restriction, Value }
+import ./restriction { Restriction, Rule, Value, satisfies }
 
 // A choice's options are in order from lowest to highest, which is what a policy goes by.
 pub type Options = Set<Text> where not it.is_empty()
@@ -44,6 +44,10 @@ pub spec fn Kind.has(self, value: Value) -> Bool {
     :choice(options) => value is :choice(choice) and options.has(choice)
     :list => value is :list(_)
   }
+}
+
+pub spec fn Kind.is_legal(self, value: Value, rules: [Rule]) -> Bool {
+  @has(value) and satisfies(value, rules)
 }
 
 pub fn Kind.check_value(self, value: Value) fails Problem {

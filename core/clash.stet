@@ -1,0 +1,109 @@
+// Finds which of some contradictory rules are to blame.
+
+import ./allowed { Allowed }
+import ./restriction { Rule, Value, satisfies }
+import ./setting { Kind }
+
+// Rules that together leave no legal value, from the highest level down. Without any one of them,
+// the others would leave one.
+pub data Clash { rules: List<Rule> }
+
+// The levels that clash, each named once.
+pub fn Clash.levels(self) -> List<Text> {
+  claim every level: Text { result.has(level) == @rules.any(rule => rule.level == level) }
+
+  Set.of(@rules.map(rule => rule.level)).keys()
+}
+
+Clash is Shown {
+  fn text(self) -> Text {
+    "no value is legal: {@rules.map(rule => "{rule}").join("; ")}"
+  }
+}
+
+// Where several sets of rules clash, this blames the one whose lowest rule is highest.
+internal fn Clash.among(kind: Kind, rules: [Rule]) -> Clash {
+  proved require are_contradictory(kind, rules)
+  claim result.is_fair_to(kind, rules)
+
+  // Each pass starts from what the culprits allow, and adds the suspects until nothing is left. The
+  // last one added is a culprit, and those below it are cleared.
+  var culprits = List<Rule>(), allowed = Allowed.everything(kind), suspects = rules.size
+  spec var witnesses = List<Value>()
+  loop {
+    decreases suspects
+    invariant suspects <= rules.size and witnesses.size == culprits.size
+    invariant every culprit in culprits { rules.has(culprit) }
+    invariant every value: Value { allowed.has(value) == kind.is_legal(value, culprits) }
+    invariant every value: Value {
+      not (allowed.has(value) and satisfies(value, rules[..suspects]))
+    }
+
+    invariant every at, value in witnesses {
+      kind.has(value)
+        and satisfies_all_but(value, culprits, at)
+        and satisfies(value, rules[..suspects])
+    }
+
+    (at, before) = last_straw(allowed, rules[..suspects])
+    spec witnesses = [before.example()] + witnesses
+    culprits.insert(0, rules[at])
+    suspects = at
+    allowed = allowed.narrowed(rules[at].restriction) else {
+      prove every j, value in witnesses {
+        kind.has(value) and satisfies_all_but(value, culprits, j)
+      }
+
+      prove every j in 0..culprits.size { is_needed(kind, culprits, j) } by {
+        prove kind.has(witnesses[j]) and satisfies_all_but(witnesses[j], culprits, j)
+      }
+
+      return Clash { rules: culprits }
+    }
+  }
+}
+
+// Returns the position of the rule that removes the last value, and what was left just before it.
+fn last_straw(start: Allowed, rules: [Rule]) -> (Size, Allowed) {
+  proved require every value: Value { not (start.has(value) and satisfies(value, rules)) }
+  claim result.0 < rules.size
+  claim every value: Value {
+    result.1.has(value) == (start.has(value) and satisfies(value, rules[..result.0]))
+  }
+
+  claim every value: Value {
+    not (result.1.has(value) and rules[result.0].restriction.permits(value))
+  }
+
+  var left = copy start
+  for at, rule in rules {
+    invariant every value: Value {
+      left.has(value) == (start.has(value) and satisfies(value, rules[..at]))
+    }
+
+    left = left.narrowed(rule.restriction) else return (at, left)
+  }
+
+  prove left.has(left.example())
+  never
+}
+
+pub spec fn are_contradictory(kind: Kind, rules: [Rule]) -> Bool {
+  every value: Value { not kind.is_legal(value, rules) }
+}
+
+// Whether the clash is made of these rules, is a real one, and has no rule that it could do
+// without.
+pub spec fn Clash.is_fair_to(self, kind: Kind, rules: [Rule]) -> Bool {
+  (every rule in @rules { rules.has(rule) })
+    and are_contradictory(kind, @rules)
+    and every at in 0..@rules.size { is_needed(kind, @rules, at) }
+}
+
+spec fn is_needed(kind: Kind, rules: [Rule], at: Int) -> Bool {
+  any value: Value { kind.has(value) and satisfies_all_but(value, rules, at) }
+}
+
+spec fn satisfies_all_but(value: Value, rules: [Rule], skipped: Int) -> Bool {
+  every at, rule in rules { at == skipped or rule.restriction.permits(value) }
+}
