@@ -1,0 +1,66 @@
+// A setting's restrictions from a whole chain of levels, combined once for any number of
+// preferences.
+
+import ./allowed { Allowed }
+import ./clash { Clash, are_contradictory }
+import ./problem { Problem }
+import ./restriction { Rule, Value }
+import ./setting { Setting }
+
+// Each stage is what the rules before that position allow, which is kept to explain adjustments.
+pub type Limits {
+  pub readonly setting: Setting,
+  pub readonly rules: List<Rule>,
+  stages: List<Allowed>,
+} where stages.size == rules.size + 1
+  claim are_stages_of(@stages, @setting, @rules)
+
+// Combines rules that are listed from the highest level down. Their order decides how things are
+// explained, and not what's legal.
+pub fn Limits.combine(setting: Setting, rules: [Rule]) -> Limits fails Problem | Clash {
+  claim if succeeds { identical(result.setting, setting) and result.rules == rules }
+  claim if fails Clash(clash) { clash.is_fair_to(setting.kind, rules) }
+
+  for rule in rules { setting.kind.check_restriction(rule.restriction) }
+  Limits.of_checked(setting, rules)
+}
+
+internal fn Limits.of_checked(setting: Setting, rules: [Rule]) -> Limits fails Clash {
+  claim fails == are_contradictory(setting.kind, rules)
+  claim if succeeds { identical(result.setting, setting) and result.rules == rules }
+  claim if fails clash { clash.is_fair_to(setting.kind, rules) }
+
+  var stages: List<Allowed> = [Allowed.everything(setting.kind)]
+  for at, rule in rules {
+    invariant stages.size == at + 1 and are_stages_of(stages, setting, rules)
+
+    left = stages[at].narrowed(rule.restriction) else fail Clash.among(setting.kind, rules)
+    stages.push(left)
+  }
+
+  prove setting.kind.is_legal(stages[rules.size].example(), rules)
+  Limits { setting, rules, stages }
+}
+
+// The legal values, as a form would need them to offer a slider or a menu.
+pub fn Limits.allowed(self) -> read Allowed {
+  claim every value: Value { result.has(value) == @is_legal(value) }
+
+  @stages[@rules.size]
+}
+
+pub fn Limits.permits(self, value: Value) -> Bool {
+  claim result == @is_legal(value)
+
+  @allowed().permits(value)
+}
+
+pub spec fn Limits.is_legal(self, value: Value) -> Bool { @setting.kind.is_legal(value, @rules) }
+
+spec fn are_stages_of(stages: [Allowed], setting: Setting, rules: [Rule]) -> Bool {
+  stages.size <= rules.size + 1 and every at, stage in stages {
+    every value: Value {
+      stage.has(value) == setting.kind.is_legal(value, rules[..at])
+    }
+  }
+}
