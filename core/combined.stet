@@ -4,6 +4,8 @@
 import ./allowed { Allowed }
 import ./clash { Clash, are_contradictory }
 import ./problem { Problem }
+import ./replacement { replacement }
+import ./resolution { Adjustment, Resolution }
 import ./restriction { Rule, Value }
 import ./setting { Setting }
 
@@ -53,6 +55,39 @@ pub fn Limits.permits(self, value: Value) -> Bool {
   claim result == @is_legal(value)
 
   @allowed().permits(value)
+}
+
+// Finds the effective value for a preference, and explains how it got there.
+pub fn Limits.resolve(self, wanted: Value) -> Resolution fails Problem {
+  claim succeeds == @setting.kind.has(wanted)
+  claim if succeeds {
+    result.wanted == wanted and result.is_right_for(@setting, @rules)
+  }
+
+  @setting.kind.check_value(wanted)
+  var resolution = Resolution { wanted, value: wanted, adjustments: [] }
+  for at, rule in @rules {
+    invariant resolution.wanted == wanted and @stages[at].has(resolution.value)
+    invariant resolution.is_explained_by(@rules)
+    invariant if @stages[at].has(wanted) { resolution.adjustments.is_empty() }
+    invariant resolution.adjustments.is_empty() or every other: Value {
+      if @stages[at].has(other) { @setting.prefers(wanted, resolution.value, other) }
+    }
+
+    left = @stages[at + 1]
+    prove every value: Value {
+      left.has(value) == (@stages[at].has(value) and rule.restriction.permits(value))
+    }
+
+    if left.permits(resolution.value) { continue }
+
+    // This starts again from the preference, since rounding an adjusted value would let it drift.
+    to = replacement(@setting, left, wanted)
+    resolution.adjustments.push(Adjustment { rule, from: resolution.value, to })
+    resolution.value = to
+  }
+
+  resolution
 }
 
 pub spec fn Limits.is_legal(self, value: Value) -> Bool { @setting.kind.is_legal(value, @rules) }

@@ -1,3 +1,4 @@
+import ./policy { Policy }
 import ./restriction { Restriction }
 
 fn rule(level: Str, restriction: Restriction) -> Rule { Rule { level, restriction } }
@@ -23,5 +24,54 @@ test "a lower level that forces a value past a cap causes a clash" {
 test "a restriction for another kind of setting is a mistake, and not a clash" {
   expect Limits.combine(Setting.list([], :nearest), [rule("acme", :at_most(60))]) fails :wrong_kind(
     "list"
+  )
+}
+
+test "each level that moves a value is named, and the others aren't" {
+  rules = [rule("acme", :at_most(50)), rule("sales", :at_least(10)), rule("east", :step(20, 0))]
+
+  // The preference is on east's step, but the value that acme leaves isn't.
+  resolution = Limits.combine(Setting.number(20, :nearest), rules).resolve(:number(100))
+  expect "{resolution}"
+    == "40 (100 became 50 because acme allows at most 50; "
+      + "50 became 40 because east requires steps of 20)"
+}
+
+test "a value isn't rounded twice" {
+  // 14 rounds to 16 and that would round to 20, but 10 is nearer to what was wanted.
+  rules = [rule("acme", :only_numbers([10, 16, 20])), rule("sales", :step(10, 0))]
+  expect Limits.combine(Setting.number(0, :nearest), rules).resolve(:number(14)).value
+    == :number(10)
+}
+
+test "a choice moves by its position among all of the options" {
+  (policy, expected) =
+    each((Policy.nearest, "d"), (Policy.down, "a"), (Policy.up, "d"), (Policy.reset, "e"))
+  setting = Setting.choice(["a", "b", "c", "d", "e"], "e", policy)
+  limits = Limits.combine(setting, [rule("acme", :only_choices(["e", "a", "d"]))])
+  expect limits.resolve(:choice("c")).value == :choice(expected)
+}
+
+test "reset keeps a legal preference, and never falls back on an illegal default" {
+  limits = Limits.combine(Setting.number(5, :reset), [
+    rule("acme", :at_least(10)),
+    rule("acme", :at_most(60)),
+  ])
+  expect "{limits.resolve(:number(45))}" == "45"
+  expect limits.resolve(:number(90)).value == :number(10)
+}
+
+test "a list is repaired, or reset and then repaired" {
+  rules = [rule("acme", :require_members(["audit"]))]
+  wanted = Value.list(["vim"])
+  expect Limits.combine(Setting.list(["git"], :nearest), rules).resolve(wanted).value
+    == :list(["vim", "audit"])
+  expect Limits.combine(Setting.list(["git"], :reset), rules).resolve(wanted).value
+    == :list(["git", "audit"])
+}
+
+test "a preference of the wrong kind is refused" {
+  expect Limits.combine(Setting.number(0, :up), []).resolve(:choice("1")) fails :wrong_kind(
+    "number"
   )
 }

@@ -1,5 +1,6 @@
 // A setting's declaration, and the values and restrictions that make sense for it.
 
+import ./lists { changes_no_more }
 import ./policy { Policy }
 import ./problem { Problem }
 import ./restriction { Restriction, Rule, Value, satisfies }
@@ -36,6 +37,22 @@ pub fn Setting.choice(options: [Text], default: Str, policy: Policy) -> Setting 
 
 pub fn Setting.list(default: [Text], policy: ListPolicy) -> Setting {
   Setting { kind: :list, default: :list(default), policy }
+}
+
+// Whether the policy likes `chosen` at least as well as `other`, in place of a value that's ruled
+// out.
+pub spec fn Setting.prefers(self, wanted: Value, chosen: Value, other: Value) -> Bool {
+  target = if @policy == :reset { @default } else { wanted }
+  match (@kind, target, chosen, other) {
+    (:number, :number(aim), :number(a), :number(b)) => @policy.prefers(aim, a, b)
+    (:choice(options), :choice(aim), :choice(a), :choice(b)) => options.position(aim)
+        is some(aim_at)
+      and options.position(a) is some(a_at)
+      and options.position(b) is some(b_at)
+      and @policy.prefers(aim_at, a_at, b_at)
+    (:list, :list(aim), :list(a), :list(b)) => changes_no_more(aim, a, b)
+    else => false
+  }
 }
 
 pub spec fn Kind.has(self, value: Value) -> Bool {
