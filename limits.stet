@@ -1,3 +1,48 @@
 // Combines restrictions from several levels of authority, and finds each setting's effective value.
 
 pub module
+
+must only panic explicitly
+
+import ./core/allowed
+import ./core/clash
+import ./core/combined
+import ./core/lists
+import ./core/policy
+import ./core/problem
+import ./core/range
+import ./core/resolution
+import ./core/restriction
+import ./core/setting
+
+pub type Stride = range.Stride
+
+pub type Choices = allowed.Choices
+
+pub type Numbers = allowed.Numbers
+
+pub type Options = setting.Options
+
+// One setting's restrictions from one chain of levels, combined.
+pub type Limits = combined.Limits
+
+// What a caller passes in.
+pub type Setting = setting.Setting
+pub type Kind = setting.Kind
+pub type Policy = policy.Policy
+pub type ListPolicy = setting.ListPolicy
+pub type Value = restriction.Value
+pub type Restriction = restriction.Restriction
+pub type StepSize = restriction.StepSize
+pub type Rule = restriction.Rule
+
+// What a caller gets back.
+pub type Resolution = resolution.Resolution
+pub type Adjustment = resolution.Adjustment
+pub type Allowed = allowed.Allowed
+pub type Range = range.Range
+pub type Lists = lists.Lists
+
+// What a call can fail with.
+pub type Clash = clash.Clash
+pub type Problem = problem.Problem

@@ -5,7 +5,7 @@ pub type Lists { pub readonly required: Set<Text>, pub readonly pool: Set<Text>?
   // There's always at least one such list.
   claim every member in @required { admits(@pool, member) }
 
-pub fn Lists.everything() -> Lists {
+internal fn Lists.everything() -> Lists {
   claim every members: List<Text> { result.has(members) }
 
   Lists { required: Set(), pool: none }
@@ -22,7 +22,7 @@ pub fn Lists.permits(self, members: [Text]) -> Bool {
   Set.of(members).has_all(@required) and members.all(member => admits(@pool, member))
 }
 
-pub fn Lists.requiring(self, needed: [Text]) -> Lists? {
+internal fn Lists.requiring(self, needed: [Text]) -> Lists? {
   claim every members: List<Text> {
     holds(result, members) == (@has(members) and every member in needed { members.has(member) })
   }
@@ -31,7 +31,7 @@ pub fn Lists.requiring(self, needed: [Text]) -> Lists? {
   Lists { required: (copy @required).union(Set.of(needed)), pool: copy @pool }
 }
 
-pub fn Lists.limited_to(self, offered: [Text]) -> Lists? {
+internal fn Lists.limited_to(self, offered: [Text]) -> Lists? {
   claim every members: List<Text> {
     holds(result, members) == (@has(members) and every member in members { offered.has(member) })
   }
@@ -42,7 +42,7 @@ pub fn Lists.limited_to(self, offered: [Text]) -> Lists? {
 }
 
 // Drops the members that are ruled out, and adds the missing required ones at the end.
-pub fn Lists.repair(self, wanted: [Text]) -> List<Text> {
+internal fn Lists.repair(self, wanted: [Text]) -> List<Text> {
   claim @has(result)
   claim if @has(wanted) { result == wanted }
   claim every other: List<Text> {

@@ -5,12 +5,13 @@ import ./divisibility { adding_a_multiple, divides, divides_its_multiple, scalin
 import ./restriction { StepSize }
 
 // Two steps can combine into a stride that's too large for an Int.
-type Stride = i128 where 1 <= it <= u64.max_value()
+pub type Stride = i128 where 1 <= it <= u64.max_value()
 
 // `first`, `first + stride` and so on, as far as `high`. A range is never empty.
-pub type Range { pub readonly first: Int, high: Int, stride: Stride } where first <= high
+pub type Range { pub readonly first: Int, high: Int, pub readonly stride: Stride }
+  where first <= high
 
-pub fn Range.everything() -> Range {
+internal fn Range.everything() -> Range {
   claim every n: Int { result.has(n) }
 
   Range { first: Int.min_value(), high: Int.max_value(), stride: 1 }
@@ -18,6 +19,16 @@ pub fn Range.everything() -> Range {
 
 pub fn Range.has(self, n: Int) -> Bool {
   @first <= n <= @high and (i128(n) - @first) % @stride == 0
+}
+
+pub fn Range.last(self) -> Int {
+  claim @has(result)
+  claim every n: Int {
+    if @has(n) { n <= result }
+  }
+
+  prove @has(@first)
+  @floor(@high) else never
 }
 
 // Returns the greatest member that's no more than the limit.
@@ -49,7 +60,7 @@ pub fn Range.ceiling(self, limit: Int) -> Int? {
   if next > @high { none } else { Int(next) }
 }
 
-pub fn Range.at_most(self, high: Int) -> Range? {
+internal fn Range.at_most(self, high: Int) -> Range? {
   claim every n: Int {
     (result is some(left) and left.has(n)) == (@has(n) and n <= high)
   }
@@ -57,7 +68,7 @@ pub fn Range.at_most(self, high: Int) -> Range? {
   if high < @first { none } else { Range { ..self, high: min(@high, high) } }
 }
 
-pub fn Range.at_least(self, low: Int) -> Range? {
+internal fn Range.at_least(self, low: Int) -> Range? {
   claim every n: Int {
     (result is some(left) and left.has(n)) == (@has(n) and n >= low)
   }
@@ -71,7 +82,7 @@ pub fn Range.at_least(self, low: Int) -> Range? {
 }
 
 // Keeps the members that are a whole number of steps from the origin.
-pub fn Range.on_step(self, size: StepSize, origin: Int) -> Range? {
+internal fn Range.on_step(self, size: StepSize, origin: Int) -> Range? {
   claim every n: Int {
     (result is some(left) and left.has(n)) == (@has(n) and (n - origin) % size == 0)
   }
