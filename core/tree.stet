@@ -1,0 +1,57 @@
+// The levels of authority, and which is under which. A person is a level like any other.
+
+import ./problem { Problem }
+
+pub type Tree { pub readonly parents: Map<Text, Text?> }
+  // A level comes after its parent, so none can be its own ancestor.
+  claim every level, parent in @parents {
+    if parent is some(above) { 0 <= order(@parents, above) < order(@parents, level) }
+  }
+
+pub fn Tree.new() -> Tree { Tree { parents: Map() } }
+
+pub fn Tree.add(edit self, level: Str, parent: Str?) fails Problem {
+  claim succeeds
+    == (not (old self).has(level) and if parent is some(above) { (old self).has(above) })
+  claim if succeeds { @has(level) and @parent(level) == parent } else { identical(self, old self) }
+  claim every other: Text {
+    other == level or @parents.get(other) == (old @parents).get(other)
+  }
+
+  if @has(level) { fail :duplicate_level(level) }
+  if parent is some(above) { @check(above) }
+  @parents[level] = parent
+}
+
+pub fn Tree.has(self, level: Str) -> Bool { @parents.has(level) }
+
+pub fn Tree.check(self, level: Str) fails Problem {
+  if not @has(level) { fail :unknown_level(level) }
+}
+
+pub fn Tree.parent(self, level: Str) -> Str? { try try @parents.get(level) }
+
+// The levels from the top down to this one, which is the last.
+pub fn Tree.chain(self, level: Str) -> List<Text> {
+  claim every other: Text { result.has(other) == @is_within(level, other) }
+
+  var upward = List<Text>(), current = level
+  loop {
+    decreases order(@parents, current) + 1
+    invariant every other: Text {
+      @is_within(level, other) == (upward.has(other) or @is_within(current, other))
+    }
+
+    upward.push(current)
+    current = @parent(current) else return upward.reversed()
+  }
+}
+
+// Whether the level is `top` itself, or is anywhere under it.
+pub spec fn Tree.is_within(self, level: Str, top: Str) -> Bool {
+  decreases order(@parents, level) + 1
+
+  level == top or (@parent(level) is some(above) and @is_within(above, top))
+}
+
+spec fn order(parents: Map<Text, Text?>, level: Str) -> Int { parents.position(level) else -1 }
