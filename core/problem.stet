@@ -1,11 +1,14 @@
 // A mistake in what the caller passed. A call that fails with one has changed nothing.
 
+import ./restriction { Rule }
+
 pub type Problem =
   | unknown_level(Text)
   | duplicate_level(Text)
   | wrong_kind(expected: Text)
   | unknown_option(Text)
   | duplicate_option(Text)
+  | unknown_rule(Rule)
 
 Problem is Shown {
   fn text(self) -> Text {
@@ -15,6 +18,7 @@ Problem is Shown {
       :wrong_kind(expected) => "that doesn't apply to a {expected} setting"
       :unknown_option(name) => "the setting has no option named \"{name}\""
       :duplicate_option(name) => "the option \"{name}\" is listed twice"
+      :unknown_rule(rule) => "there's no rule that {rule}"
     }
   }
 }

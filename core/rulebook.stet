@@ -1,0 +1,61 @@
+// The restrictions that each level has put on one setting.
+
+import ./problem { Problem }
+import ./restriction { Restriction, Rule }
+import ./setting { Kind }
+
+// A change to one level's restrictions.
+pub type Change = add(Restriction) | lift(Restriction) | replace(from: Restriction, to: Restriction)
+
+internal fn Change.added(self) -> Restriction? {
+  match self {
+    :add(added) | :replace(_, added) => added
+    :lift(_) => none
+  }
+}
+
+internal fn Change.lifted(self) -> Restriction? {
+  match self {
+    :lift(lifted) | :replace(lifted, _) => lifted
+    :add(_) => none
+  }
+}
+
+pub type Rulebook { by_level: Map<Text, List<Restriction>> }
+
+pub fn Rulebook.new() -> Rulebook { Rulebook { by_level: Map() } }
+
+// A level's own restrictions, in the order that it added them.
+pub fn Rulebook.imposed_by(self, level: Str) -> [Restriction] { @by_level.get(level) else [] }
+
+pub spec fn Rulebook.has(self, rule: Rule) -> Bool { @imposed_by(rule.level).has(rule.restriction) }
+
+pub fn Rulebook.rules_along(self, chain: [Text]) -> List<Rule> {
+  claim every rule: Rule { result.has(rule) == (chain.has(rule.level) and @has(rule)) }
+
+  chain.flat_map(level => @imposed_by(level).map(restriction => Rule { level, restriction }))
+}
+
+pub fn Rulebook.apply(edit self, kind: Kind, level: Str, change: Change) fails Problem {
+  claim if fails { identical(self, old self) } else { @follows_from(old self, level, change) }
+
+  if change.added() is some(added) { kind.check_restriction(added) }
+  var own = copy @imposed_by(level)
+  if change.lifted() is some(lifted) {
+    // Otherwise a caller who named the wrong level would think that the limit was gone.
+    if not own.has(lifted) { fail :unknown_rule(Rule { level, restriction: lifted }) }
+    own.retain(restriction => restriction != lifted)
+  }
+
+  if change.added() is some(added) { own.push_unique(added) }
+  @by_level[level] = own
+}
+
+// Whether this differs from the earlier rulebook by just that change at just that level.
+pub spec fn Rulebook.follows_from(self, earlier: Rulebook, level: Str, change: Change) -> Bool {
+  every rule: Rule {
+    is_added = rule.level == level and change.added() == rule.restriction
+    is_lifted = rule.level == level and change.lifted() == rule.restriction
+    @has(rule) == (is_added or (earlier.has(rule) and not is_lifted))
+  }
+}
