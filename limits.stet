@@ -7,12 +7,14 @@ must only panic explicitly
 import ./core/allowed
 import ./core/clash
 import ./core/combined
+import ./core/hierarchy
 import ./core/lists
 import ./core/policy
 import ./core/problem
 import ./core/range
 import ./core/resolution
 import ./core/restriction
+import ./core/rulebook
 import ./core/setting
 
 pub type Stride = range.Stride
@@ -22,6 +24,9 @@ pub type Choices = allowed.Choices
 pub type Numbers = allowed.Numbers
 
 pub type Options = setting.Options
+
+// A tree of levels, with their restrictions and preferences. Most programs start here.
+pub type Hierarchy = hierarchy.Hierarchy
 
 // One setting's restrictions from one chain of levels, combined.
 pub type Limits = combined.Limits
@@ -35,6 +40,7 @@ pub type Value = restriction.Value
 pub type Restriction = restriction.Restriction
 pub type StepSize = restriction.StepSize
 pub type Rule = restriction.Rule
+pub type Change = rulebook.Change
 
 // What a caller gets back.
 pub type Resolution = resolution.Resolution

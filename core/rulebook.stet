@@ -7,17 +7,27 @@ import ./setting { Kind }
 // A change to one level's restrictions.
 pub type Change = add(Restriction) | lift(Restriction) | replace(from: Restriction, to: Restriction)
 
-internal fn Change.added(self) -> Restriction? {
+fn Change.added(self) -> Restriction? {
   match self {
     :add(added) | :replace(_, added) => added
     :lift(_) => none
   }
 }
 
-internal fn Change.lifted(self) -> Restriction? {
+fn Change.lifted(self) -> Restriction? {
   match self {
     :lift(lifted) | :replace(lifted, _) => lifted
     :add(_) => none
+  }
+}
+
+// Whether a rule is in force once this change has been made at the level.
+pub spec fn Change.leaves(self, level: Str, rule: Rule, was_in_force: Bool) -> Bool {
+  if rule.level != level { return was_in_force }
+  match self {
+    :add(added) => rule.restriction == added or was_in_force
+    :lift(lifted) => rule.restriction != lifted and was_in_force
+    :replace(from, to) => rule.restriction == to or (rule.restriction != from and was_in_force)
   }
 }
 
@@ -37,7 +47,12 @@ pub fn Rulebook.rules_along(self, chain: [Text]) -> List<Rule> {
 }
 
 pub fn Rulebook.apply(edit self, kind: Kind, level: Str, change: Change) fails Problem {
-  claim if fails { identical(self, old self) } else { @follows_from(old self, level, change) }
+  claim if fails { identical(self, old self) }
+  claim if succeeds {
+    every rule: Rule {
+      @has(rule) == change.leaves(level, rule, (old self).has(rule))
+    }
+  }
 
   if change.added() is some(added) { kind.check_restriction(added) }
   var own = copy @imposed_by(level)
@@ -49,13 +64,4 @@ pub fn Rulebook.apply(edit self, kind: Kind, level: Str, change: Change) fails P
 
   if change.added() is some(added) { own.push_unique(added) }
   @by_level[level] = own
-}
-
-// Whether this differs from the earlier rulebook by just that change at just that level.
-pub spec fn Rulebook.follows_from(self, earlier: Rulebook, level: Str, change: Change) -> Bool {
-  every rule: Rule {
-    is_added = rule.level == level and change.added() == rule.restriction
-    is_lifted = rule.level == level and change.lifted() == rule.restriction
-    @has(rule) == (is_added or (earlier.has(rule) and not is_lifted))
-  }
 }

@@ -1,0 +1,41 @@
+import limits { Clash, Setting }
+import ./acme { acme }
+
+test "a restriction binds its own level and those under it, and no others" {
+  var org = acme()
+  org.restrict("sales", "timeout", :at_most(60))
+  levels = ["acme", "sales", "legal", "ann", "bo", "cy"]
+  expect levels.filter(level => not org.limits(level, "timeout").permits(:number(61)))
+    == ["sales", "ann", "bo"]
+}
+
+test "rules are listed from the top down, whichever was added first" {
+  var org = acme()
+  org.restrict("ann", "timeout", :at_least(5))
+  org.restrict("acme", "timeout", :at_most(60))
+  expect org.rules("ann", "timeout").map(rule => rule.level) == ["acme", "ann"]
+}
+
+test "a lower level can't block a cap, and the clash lasts until one side is lifted" {
+  var org = acme()
+  org.restrict("sales", "timeout", :force(:number(90)))
+  org.restrict("acme", "timeout", :at_most(60))
+  expect org.limits("ann", "timeout") fails Clash { .. }
+  expect org.limits("cy", "timeout").permits(:number(60))
+  org.lift("sales", "timeout", :force(:number(90)))
+  expect org.limits("ann", "timeout").permits(:number(60))
+}
+
+test "a misspelled name is refused, and isn't taken to have no limits" {
+  var org = acme()
+  expect org.limits("anne", "timeout") fails :unknown_level("anne")
+  expect org.limits("ann", "time") fails :unknown_setting("time")
+  expect org.restrict("acne", "timeout", :at_most(1)) fails :unknown_level("acne")
+}
+
+test "declaring a setting again doesn't wipe its restrictions" {
+  var org = acme()
+  org.restrict("acme", "timeout", :at_most(60))
+  expect org.declare("timeout", Setting.number(1, :up)) fails :duplicate_setting("timeout")
+  expect org.rules("ann", "timeout").size == 1
+}
