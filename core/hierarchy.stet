@@ -4,15 +4,23 @@
 import ./clash { Clash, are_contradictory }
 import ./combined { Limits }
 import ./problem { Problem }
+import ./resolution { Resolution }
 import ./restriction { Restriction, Rule, Value }
 import ./rulebook { Change, Rulebook }
 import ./setting { Setting }
-import ./tree { Tree }
+import ./tree { Tree, shares_ancestors }
 
 pub type Hierarchy { tree: Tree, entries: Map<Text, Entry> }
+  // Nothing changes a preference except the two calls that are meant to.
+  claim every pub method except [prefer, clear_preference] {
+    every level: Text {
+      every setting: Text { @saved(level, setting) == (old self).saved(level, setting) }
+    }
+  }
 
 // All that's stored about one setting.
-type Entry { setting: Setting, rulebook: Rulebook }
+type Entry { setting: Setting, rulebook: Rulebook, preferences: Map<Text, Value> }
+  claim every _, value in @preferences { @setting.kind.has(value) }
 
 pub fn Hierarchy.new() -> Hierarchy { Hierarchy { tree: Tree.new(), entries: Map() } }
 
@@ -25,7 +33,7 @@ pub fn Hierarchy.add_level(edit self, level: Str, under: Str? = none) fails Prob
 
 pub fn Hierarchy.declare(edit self, name: Str, take setting: Setting) fails Problem {
   if @entries.has(name) { fail :duplicate_setting(name) }
-  @entries[name] = Entry { setting, rulebook: Rulebook.new() }
+  @entries[name] = Entry { setting, rulebook: Rulebook.new(), preferences: Map() }
 }
 
 // Changes a level's restrictions, even if that causes a clash, so that no lower level has a veto.
@@ -80,6 +88,70 @@ pub fn Hierarchy.limits(self, level: Str, setting: Str) -> Limits fails Problem 
   Limits.of_checked(@entry(level, setting).setting, @rules(level, setting))
 }
 
+// Saves a preference as it's given, whether or not it's permitted at the moment.
+pub fn Hierarchy.prefer(edit self, level: Str, setting: Str, value: Value) fails Problem {
+  claim if succeeds {
+    @saved_only(old self, level, setting, value)
+  } else {
+    identical(self, old self)
+  }
+
+  edit entry = @entry(level, setting)
+  entry.setting.kind.check_value(value)
+  entry.preferences[level] = value
+}
+
+pub fn Hierarchy.clear_preference(edit self, level: Str, setting: Str) fails Problem {
+  claim if succeeds {
+    @saved_only(old self, level, setting, none)
+  } else {
+    identical(self, old self)
+  }
+
+  @entry(level, setting).preferences.swap_remove(level)
+}
+
+// The preference that this level saved itself, if it has one.
+pub fn Hierarchy.preference(self, level: Str, setting: Str) -> Value? fails Problem {
+  claim succeeds == @knows(level, setting)
+  claim if succeeds { result == @saved(level, setting) }
+
+  @entry(level, setting).preferences.get(level)
+}
+
+// Finds a level's effective value. It starts from the level's own preference, or else the closest
+// one above it, or else the setting's default.
+pub fn Hierarchy.resolve(self, level: Str, setting: Str) -> Resolution fails Problem | Clash {
+  // Nobody gets a value that their own level, or any level above it, forbids.
+  claim if succeeds { @is_legal(level, setting, result.value) }
+
+  // Nobody is refused a value while there's a legal one, or blamed for a clash without cause.
+  claim every value: Value {
+    if @is_legal(level, setting, value) { succeeds }
+  }
+
+  claim (fails Problem(_)) == not @knows(level, setting)
+  claim if fails Clash(clash) { @is_fair(level, setting, clash) }
+
+  // A saved preference is what's wanted, and is given whenever it's legal.
+  claim if succeeds and @saved(level, setting) is some(saved) {
+    result.wanted == saved and if @is_legal(level, setting, saved) { result.value == saved }
+  }
+
+  // The policy is followed, and the explanation is true of the rules that bind this level.
+  claim if succeeds and @rules(level, setting) returns rules {
+    result.is_right_for(@entries[setting].setting, rules)
+  }
+
+  wanted = @entry(level, setting).wanted_along(@tree.chain(level))
+  @limits(level, setting).resolve(wanted)
+}
+
+fn Entry.wanted_along(self, chain: [Text]) -> read Value {
+  closest = chain.last_where(level => @preferences.has(level)) else return @setting.default
+  @preferences[closest]
+}
+
 fn Hierarchy.entry(self, level: Str, setting: Str) -> edit Entry fails Problem {
   @tree.check(level)
   @entries.get(setting) else fail :unknown_setting(setting)
@@ -102,7 +174,7 @@ pub spec fn Hierarchy.binds(self, level: Str, setting: Str, rule: Rule) -> Bool 
 }
 
 pub spec fn Hierarchy.is_legal(self, level: Str, setting: Str, value: Value) -> Bool {
-  @entries.get(setting) is some(entry) and entry.setting.kind.has(value) and every rule: Rule {
+  @knows(level, setting) and @entries[setting].setting.kind.has(value) and every rule: Rule {
     if @binds(level, setting, rule) { rule.restriction.permits(value) }
   }
 }
@@ -111,4 +183,33 @@ pub spec fn Hierarchy.is_fair(self, level: Str, setting: Str, clash: Clash) -> B
   @entries.get(setting) is some(entry)
     and clash.is_fair_to(entry.setting.kind, clash.rules)
     and every rule in clash.rules { @binds(level, setting, rule) }
+}
+
+pub spec fn Hierarchy.saved(self, level: Str, setting: Str) -> Value? {
+  @entries.get(setting)?.preferences.get(level)
+}
+
+// Whether this one preference is now the given value, and all of the others are as they were.
+spec fn Hierarchy.saved_only(
+  self,
+  earlier: Hierarchy,
+  level: Str,
+  setting: Str,
+  value: Value?,
+) -> Bool {
+  every who: Text {
+    every what: Text {
+      @saved(who, what)
+        == if who == level and what == setting { value } else { earlier.saved(who, what) }
+    }
+  }
+}
+
+pub proof fn never_widens(org: Hierarchy, lower: Text, upper: Text, setting: Text, value: Value) {
+  // Whatever is legal for a level is legal for every level above it.
+  claim if org.is_within(lower, upper) and org.is_legal(lower, setting, value) {
+    org.is_legal(upper, setting, value)
+  }
+
+  shares_ancestors(org.tree, lower, upper)
 }

@@ -34,10 +34,12 @@ pub fn Tree.parent(self, level: Str) -> Str? { try try @parents.get(level) }
 // The levels from the top down to this one, which is the last.
 pub fn Tree.chain(self, level: Str) -> List<Text> {
   claim every other: Text { result.has(other) == @is_within(level, other) }
+  claim result.size > 0 and result[result.size - 1] == level
 
   var upward = List<Text>(), current = level
   loop {
     decreases order(@parents, current) + 1
+    invariant (upward.first() else current) == level
     invariant every other: Text {
       @is_within(level, other) == (upward.has(other) or @is_within(current, other))
     }
@@ -55,3 +57,14 @@ pub spec fn Tree.is_within(self, level: Str, top: Str) -> Bool {
 }
 
 spec fn order(parents: Map<Text, Text?>, level: Str) -> Int { parents.position(level) else -1 }
+
+pub proof fn shares_ancestors(tree: Tree, lower: Str, upper: Str) {
+  decreases order(tree.parents, lower) + 1
+  claim if tree.is_within(lower, upper) and tree.has(lower) {
+    tree.has(upper) and every top: Text {
+      if tree.is_within(upper, top) { tree.is_within(lower, top) }
+    }
+  }
+
+  if tree.parent(lower) is some(above) { shares_ancestors(tree, above, upper) }
+}

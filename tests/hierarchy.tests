@@ -39,3 +39,42 @@ test "declaring a setting again doesn't wipe its restrictions" {
   expect org.declare("timeout", Setting.number(1, :up)) fails :duplicate_setting("timeout")
   expect org.rules("ann", "timeout").size == 1
 }
+
+test "a preference is kept, and comes back as the limits loosen" {
+  var org = acme()
+  org.restrict("acme", "timeout", :at_most(60))
+  org.restrict("sales", "timeout", :at_most(45))
+  org.prefer("ann", "timeout", :number(90))
+  expect org.resolve("ann", "timeout").value == :number(45)
+  expect org.preference("ann", "timeout") == :number(90)
+  org.lift("sales", "timeout", :at_most(45))
+  expect org.resolve("ann", "timeout").value == :number(60)
+  org.lift("acme", "timeout", :at_most(60))
+  expect org.resolve("ann", "timeout").value == :number(90)
+}
+
+test "a level with no preference takes the closest one above it, or else the default" {
+  var org = acme()
+  for (level, minutes) in [("acme", 40), ("sales", 50), ("ann", 60)] {
+    org.prefer(level, "timeout", :number(minutes))
+  }
+
+  for (level, minutes) in [("ann", 50), ("sales", 40), ("acme", 30)] {
+    org.clear_preference(level, "timeout")
+    expect org.resolve("ann", "timeout").value == :number(minutes)
+    expect org.preference("ann", "timeout") is none
+  }
+}
+
+test "the default is limited like any preference" {
+  var org = acme()
+  org.restrict("acme", "timeout", :at_most(10))
+  expect "{org.resolve("bo", "timeout")}" == "10 (30 became 10 because acme allows at most 10)"
+}
+
+test "a preference of the wrong kind is refused, and the old one stays" {
+  var org = acme()
+  org.prefer("ann", "timeout", :number(90))
+  expect org.prefer("ann", "timeout", :list([])) fails :wrong_kind("number")
+  expect org.preference("ann", "timeout") == :number(90)
+}
