@@ -45,6 +45,7 @@ pub type Change = rulebook.Change
 // What a caller gets back.
 pub type Resolution = resolution.Resolution
 pub type Adjustment = resolution.Adjustment
+pub type ClashReport = hierarchy.ClashReport
 pub type Allowed = allowed.Allowed
 pub type Range = range.Range
 pub type Lists = lists.Lists

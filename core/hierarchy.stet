@@ -22,6 +22,13 @@ pub type Hierarchy { tree: Tree, entries: Map<Text, Entry> }
 type Entry { setting: Setting, rulebook: Rulebook, preferences: Map<Text, Value> }
   claim every _, value in @preferences { @setting.kind.has(value) }
 
+// A clash, and the highest level that it leaves with no value. Those under it have none either.
+pub data ClashReport { setting: Text, level: Text, clash: Clash }
+
+ClashReport is Shown {
+  fn text(self) -> Text { "{@setting} at {@level}: {@clash}" }
+}
+
 pub fn Hierarchy.new() -> Hierarchy { Hierarchy { tree: Tree.new(), entries: Map() } }
 
 // Adds an organization, a department, a person or any other level.
@@ -145,6 +152,24 @@ pub fn Hierarchy.resolve(self, level: Str, setting: Str) -> Resolution fails Pro
 
   wanted = @entry(level, setting).wanted_along(@tree.chain(level))
   @limits(level, setting).resolve(wanted)
+}
+
+// Reports each place where a setting runs out of legal values.
+pub fn Hierarchy.clashes(self) -> List<ClashReport> {
+  claim every report in result { @is_fair(report.level, report.setting, report.clash) }
+
+  var reports = List<ClashReport>()
+  for setting, entry in @entries {
+    for level in entry.rulebook.levels() {
+      rules = entry.rulebook.rules_along(@tree.chain(level))
+      _ = Limits.of_checked(entry.setting, rules) catch clash {
+        // A clash that doesn't involve this level is reported higher up.
+        if clash.levels().has(level) { reports.push(ClashReport { setting, level, clash }) }
+      }
+    }
+  }
+
+  reports
 }
 
 fn Entry.wanted_along(self, chain: [Text]) -> read Value {

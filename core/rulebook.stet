@@ -35,6 +35,9 @@ pub type Rulebook { by_level: Map<Text, List<Restriction>> }
 
 pub fn Rulebook.new() -> Rulebook { Rulebook { by_level: Map() } }
 
+// Every level that has restricted the setting, even if it has since lifted its restrictions.
+pub fn Rulebook.levels(self) -> List<Text> { @by_level.keys() }
+
 // A level's own restrictions, in the order that it added them.
 pub fn Rulebook.imposed_by(self, level: Str) -> [Restriction] { @by_level.get(level) else [] }
 

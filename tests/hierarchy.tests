@@ -78,3 +78,23 @@ test "a preference of the wrong kind is refused, and the old one stays" {
   expect org.prefer("ann", "timeout", :list([])) fails :wrong_kind("number")
   expect org.preference("ann", "timeout") == :number(90)
 }
+
+test "each clash is reported once, at the level where it starts" {
+  var org = acme()
+  org.restrict("sales", "timeout", :at_least(90))
+  org.restrict("ann", "timeout", :at_least(100))
+  org.restrict("cy", "timeout", :force(:number(61)))
+  expect org.clashes() == []
+  org.restrict("acme", "timeout", :at_most(60))
+  expect org.clashes().map(report => "{report}") == [
+    "timeout at sales: no value is legal: acme allows at most 60; sales requires at least 90",
+    "timeout at cy: no value is legal: acme allows at most 60; cy forces 61",
+  ]
+}
+
+test "departments that disagree don't clash, since neither is under the other" {
+  var org = acme()
+  org.restrict("sales", "timeout", :at_least(90))
+  org.restrict("legal", "timeout", :at_most(10))
+  expect org.clashes() == []
+}
