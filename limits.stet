@@ -46,6 +46,8 @@ pub type Change = rulebook.Change
 pub type Resolution = resolution.Resolution
 pub type Adjustment = resolution.Adjustment
 pub type ClashReport = hierarchy.ClashReport
+pub type Impact = hierarchy.Impact
+pub type Outcome = hierarchy.Outcome
 pub type Allowed = allowed.Allowed
 pub type Range = range.Range
 pub type Lists = lists.Lists

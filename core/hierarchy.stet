@@ -1,6 +1,8 @@
 // Levels, settings, restrictions and preferences. No effective value is ever stored, so none can be
 // out of date.
 
+part preview
+
 import ./clash { Clash, are_contradictory }
 import ./combined { Limits }
 import ./problem { Problem }

@@ -49,6 +49,27 @@ pub fn Tree.chain(self, level: Str) -> List<Text> {
   }
 }
 
+// This level and all that are under it, in the order that they were added.
+pub fn Tree.branch(self, top: Str) -> Set<Text> {
+  claim every level: Text {
+    result.has(level) == (@has(level) and @is_within(level, top))
+  }
+
+  var found = Set<Text>()
+  for at in 0..@parents.size {
+    invariant every level: Text {
+      found.has(level) == (0 <= order(@parents, level) < at and @is_within(level, top))
+    }
+
+    level = @parents.key_at(at)
+    if level == top or (@parents.value_at(at) is some(above) and found.has(above)) {
+      found.add(level)
+    }
+  }
+
+  found
+}
+
 // Whether the level is `top` itself, or is anywhere under it.
 pub spec fn Tree.is_within(self, level: Str, top: Str) -> Bool {
   decreases order(@parents, level) + 1

@@ -1,0 +1,42 @@
+import ./acme { acme }
+
+test "a preview lists just those whose value would change, and changes nothing" {
+  var org = acme()
+  for person in ["ann", "cy"] { org.prefer(person, "timeout", :number(90)) }
+  expect org.preview("sales", "timeout", :add(:at_most(60))).map(impact => "{impact}")
+    == ["ann: 90 -> 60 (90 became 60 because sales allows at most 60)"]
+  expect org.resolve("ann", "timeout").value == :number(90)
+}
+
+test "someone who's already held lower isn't affected by a new cap" {
+  var org = acme()
+  org.prefer("ann", "timeout", :number(90))
+  org.restrict("sales", "timeout", :at_most(45))
+  expect org.preview("acme", "timeout", :add(:at_most(60))) == []
+}
+
+test "a preview shows who would be left with no value" {
+  var org = acme()
+  org.restrict("legal", "timeout", :force(:number(90)))
+  expect org.preview("acme", "timeout", :add(:at_most(60))).map(impact => "{impact}") == [
+    "legal: 90 -> no value is legal: acme allows at most 60; legal forces 90",
+    "cy: 90 -> no value is legal: acme allows at most 60; legal forces 90",
+  ]
+}
+
+test "loosening and lifting can be previewed too" {
+  var org = acme()
+  org.restrict("acme", "timeout", :at_most(60))
+  org.restrict("cy", "timeout", :at_least(70))
+  expect org.preview("cy", "timeout", :lift(:at_least(70))).map(impact => "{impact}")
+    == ["cy: no value -> 30"]
+  expect org.preview("acme", "timeout", :replace(:at_most(60), :at_most(80)))
+      .map(impact => "{impact}")
+    == ["cy: no value -> 70 (30 became 70 because cy requires at least 70)"]
+}
+
+test "a change that would be refused can't be previewed" {
+  expect acme().preview("acme", "timeout", :lift(:at_most(1))) fails :unknown_rule(_)
+  expect acme().preview("acme", "timeout", :add(:only_members([]))) fails :wrong_kind("number")
+  expect acme().preview("acne", "timeout", :add(:at_most(1))) fails :unknown_level("acne")
+}
