@@ -25,3 +25,7 @@ test "forcing a value doesn't get it past another restriction" {
   expect left_by(:number, [:force(:number(1)), :force(:number(2))]) is none
   expect left_by(:list, [:require_members(["a"]), :force(:list(["b"]))]) is none
 }
+
+test "forcing a list fixes its order too" {
+  expect left_by(:list, [:force(:list(["a", "b"])), :force(:list(["b", "a"]))]) is none
+}

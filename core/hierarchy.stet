@@ -13,6 +13,12 @@ import ./setting { Setting }
 import ./tree { Tree, shares_ancestors }
 
 pub type Hierarchy { tree: Tree, entries: Map<Text, Entry> }
+  // Nothing adds or loses a restriction except the three calls that are meant to.
+  claim every pub method except [apply, restrict, lift] {
+    every setting: Text {
+      every rule: Rule { @imposes(setting, rule) == (old self).imposes(setting, rule) }
+    }
+  }
   // Nothing changes a preference except the two calls that are meant to.
   claim every pub method except [prefer, clear_preference] {
     every level: Text {

@@ -21,3 +21,7 @@ test "no list is left when a required member is outside the pool, whichever come
 test "an empty pool still leaves the empty list" {
   expect Lists.everything().limited_to([])?.repair(["a"]) == []
 }
+
+test "a repeated member is kept every time, or dropped every time" {
+  expect Lists.everything().limited_to(["a"])?.repair(["a", "b", "a", "b"]) == ["a", "a"]
+}
