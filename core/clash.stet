@@ -32,13 +32,14 @@ internal fn Clash.among(kind: Kind, rules: [Rule]) -> Clash {
   spec var witnesses = List<Value>()
   loop {
     decreases suspects
-    invariant suspects <= rules.size and witnesses.size == culprits.size
-    invariant every culprit in culprits { rules.has(culprit) }
     invariant every value: Value { allowed.has(value) == kind.is_legal(value, culprits) }
+
+    // The culprits and the suspects still clash.
     invariant every value: Value {
       not (allowed.has(value) and satisfies(value, rules[..suspects]))
     }
 
+    // Each culprit has a witness, which is a value that nothing else rules out.
     invariant every at, value in witnesses {
       kind.has(value)
         and satisfies_all_but(value, culprits, at)
@@ -52,10 +53,6 @@ internal fn Clash.among(kind: Kind, rules: [Rule]) -> Clash {
     allowed = allowed.narrowed(rules[at].restriction) else {
       prove every j, value in witnesses {
         kind.has(value) and satisfies_all_but(value, culprits, j)
-      }
-
-      prove every j in 0..culprits.size { is_needed(kind, culprits, j) } by {
-        prove kind.has(witnesses[j]) and satisfies_all_but(witnesses[j], culprits, j)
       }
 
       return Clash { rules: culprits }

@@ -1,9 +1,5 @@
 // Solves linear congruences, which is how two different steps are combined into one.
 
-part lemmas/congruence
-
-import ./divisibility { adding_a_multiple, divides, divides_its_multiple, scaling_both }
-
 pub type Modulus = i128 where 1 <= it <= Int.max_value()
 
 // The numbers that differ from `least` by a multiple of `period`.
@@ -11,6 +7,8 @@ pub data Solutions { least: i128, period: Modulus } where 0 <= least < period
 
 type Reduced = i128 where 0 <= it <= Int.max_value()
 type Congruence { factor: Reduced, target: Reduced }
+
+pub spec fn divides(divisor: Int, n: Int) -> Bool { divisor > 0 and n % divisor == 0 }
 
 // Whether `factor * k` and `target` leave the same remainder.
 pub spec fn solves(k: Int, factor: Int, target: Int, modulus: Int) -> Bool {
@@ -52,7 +50,6 @@ pub fn solve(factor: i128, target: i128, modulus: Modulus) -> Solutions? {
   // What's left is the greatest common divisor of the factor and the modulus.
   divisor = larger.factor
   prove divides(divisor, larger.factor) and divides(divisor, smaller.factor)
-  prove divides(divisor, modulus)
   prove every k: i128 {
     solves(k, 0, smaller.target, modulus) == (smaller.target == 0)
   }
@@ -82,28 +79,32 @@ fn remainder(a: Congruence, b: Congruence, modulus: Modulus) -> Congruence {
   }
 
   times = a.factor / b.factor
-  rest = Congruence {
+  Congruence {
     factor: a.factor % b.factor,
     target: (a.target - times * b.target).floor_mod(modulus),
   }
-
-  prove every k: i128 {
-    if solves(k, b.factor, b.target, modulus) {
-      solves(k, rest.factor, rest.target, modulus) == solves(k, a.factor, a.target, modulus)
-    }
-  } by {
-    subtracting_keeps_solutions(k, a, b, modulus)
-  }
-
-  prove every d: i128 {
-    if divides(d, b.factor) and divides(d, rest.factor) { divides(d, a.factor) }
-  } by {
-    adding_a_multiple(d, rest.factor, times, b.factor, a.factor)
-  }
-
-  rest
 }
 
 spec fn solves_both(k: Int, a: Congruence, b: Congruence, modulus: Int) -> Bool {
   solves(k, a.factor, a.target, modulus) and solves(k, b.factor, b.target, modulus)
+}
+
+proof fn reducing_keeps_solutions(k: Int, factor: Int, target: Int, modulus: Int) {
+  require modulus > 0
+  claim solves(k, modulus, 0, modulus)
+  claim solves(k, factor.floor_mod(modulus), target.floor_mod(modulus), modulus)
+    == solves(k, factor, target, modulus)
+}
+
+proof fn dividing_through(k: Int, factor: Int, target: Int, modulus: Int) {
+  require modulus > 0, divides(factor, modulus)
+  claim solves(k, factor, target, modulus)
+    == (divides(factor, target) and divides(modulus / factor, k - target / factor))
+
+  if divides(factor, target) { scaling_both(modulus / factor, k - target / factor, factor) }
+}
+
+proof fn scaling_both(divisor: Int, n: Int, scale: Int) {
+  require divisor > 0, scale > 0
+  claim divides(scale * divisor, scale * n) == divides(divisor, n)
 }

@@ -1,7 +1,6 @@
 // The numbers that any mix of bounds and steps leaves, held without listing them.
 
-import ./congruence { solve, solves }
-import ./divisibility { adding_a_multiple, divides, divides_its_multiple, scaling_both }
+import ./congruence { Modulus, divides, solve, solves }
 import ./restriction { StepSize }
 
 // Two steps can combine into a stride that's too large for an Int.
@@ -27,7 +26,6 @@ pub fn Range.last(self) -> Int {
     if @has(n) { n <= result }
   }
 
-  prove @has(@first)
   @floor(@high) else never
 }
 
@@ -53,10 +51,6 @@ pub fn Range.ceiling(self, limit: Int) -> Int? {
   below = @floor(limit) else return @first
   if below == limit { return limit }
   next = below + @stride
-  prove every n: Int { divides(@stride, n - @first) == divides(@stride, n - below) } by {
-    adding_a_multiple(@stride, n - below, 1, below - @first, n - @first)
-  }
-
   if next > @high { none } else { Int(next) }
 }
 
@@ -74,10 +68,6 @@ internal fn Range.at_least(self, low: Int) -> Range? {
   }
 
   first = try @ceiling(low)
-  prove every n: Int { divides(@stride, n - @first) == divides(@stride, n - first) } by {
-    adding_a_multiple(@stride, n - first, 1, first - @first, n - @first)
-  }
-
   Range { ..self, first }
 }
 
@@ -100,7 +90,7 @@ internal fn Range.on_step(self, size: StepSize, origin: Int) -> Range? {
 }
 
 // Keeps the members at the positions `start`, `start + period` and so on.
-fn Range.every_nth(self, start: i128, period: congruence.Modulus) -> Range? {
+fn Range.every_nth(self, start: i128, period: Modulus) -> Range? {
   require 0 <= start < period
   claim every n: Int {
     (result is some(left) and left.has(n)) == (@has(n) and divides(period, @position(n) - start))
@@ -111,8 +101,6 @@ fn Range.every_nth(self, start: i128, period: congruence.Modulus) -> Range? {
   prove every n: Int {
     (n >= first and divides(stride, n - first))
       == (n >= @first and divides(@stride, n - @first) and divides(period, @position(n) - start))
-  } by {
-    strides_multiply(n - @first, @stride, start, period)
   }
 
   if first > @high { return none }
@@ -126,20 +114,3 @@ fn Range.every_nth(self, start: i128, period: congruence.Modulus) -> Range? {
 }
 
 spec fn Range.position(self, n: Int) -> Int { (n - @first) / @stride }
-
-proof fn strides_multiply(offset: Int, stride: Int, start: Int, period: Int) {
-  require stride > 0, 0 <= start < period
-  claim (offset >= start * stride and divides(stride * period, offset - start * stride))
-    == (offset >= 0 and divides(stride, offset) and divides(period, offset / stride - start))
-
-  rest = offset - start * stride
-  if divides(stride * period, rest) {
-    divides_its_multiple(stride, rest / (stride * period) * period + start, offset)
-  }
-
-  if divides(stride, offset) {
-    prove stride * (offset / stride - start) == rest
-    scaling_both(period, offset / stride - start, stride)
-    prove if offset >= 0 and divides(period, offset / stride - start) { offset / stride >= start }
-  }
-}

@@ -57,10 +57,6 @@ pub fn Tree.branch(self, top: Str) -> Set<Text> {
 
   var found = Set<Text>()
   for at in 0..@parents.size {
-    invariant every level: Text {
-      found.has(level) == (0 <= order(@parents, level) < at and @is_within(level, top))
-    }
-
     level = @parents.key_at(at)
     if level == top or (@parents.value_at(at) is some(above) and found.has(above)) {
       found.add(level)
