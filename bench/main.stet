@@ -16,7 +16,7 @@ fn timed<E>(job: Str, work: fn() -> Int fails E) fails E {
 fn wide() {
   var org = Hierarchy.new()
   org.declare("timeout", Setting.number(30, :nearest))
-  org.add_level("top")
+  org.add_level("top", under: none)
   for at in 0..departments {
     org.add_level("department {at}", under: "top")
     org.restrict("department {at}", "timeout", :step(1 + at % 10, origin: 0))
@@ -43,7 +43,7 @@ fn wide() {
 fn deep() {
   var org = Hierarchy.new()
   org.declare("timeout", Setting.number(depth, :down))
-  org.add_level("0")
+  org.add_level("0", under: none)
   for at in 1..=depth {
     org.add_level("{at}", under: "{at - 1}")
     org.restrict("{at}", "timeout", :at_most(depth - at))
@@ -58,7 +58,7 @@ fn long_lists() {
   items = List.filled_by(list_size, at => "item {at}")
   half = items[..list_size / 2]
   var org = Hierarchy.new()
-  org.add_level("top")
+  org.add_level("top", under: none)
   org.declare("list", Setting.list(items[list_size / 4..], :nearest))
   org.restrict("top", "list", :only_members(half))
   org.restrict("top", "list", :require_members(half))

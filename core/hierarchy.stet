@@ -3,7 +3,7 @@
 
 part preview
 
-import ./clash { Clash, are_contradictory }
+import ./clash { Clash }
 import ./combined { Limits }
 import ./problem { Problem }
 import ./resolution { Resolution }
@@ -39,8 +39,9 @@ ClashReport is Shown {
 
 pub fn Hierarchy.new() -> Hierarchy { Hierarchy { tree: Tree.new(), entries: Map() } }
 
-// Adds an organization, a department, a person or any other level.
-pub fn Hierarchy.add_level(edit self, level: Str, under: Str? = none) fails Problem {
+// Adds an organization, a department, a person or any other level. `under` has no default, since a
+// level that was left at the top by mistake would escape every limit.
+pub fn Hierarchy.add_level(edit self, level: Str, under: Str?) fails Problem {
   claim if succeeds and under is some(parent) { @is_within(level, parent) }
 
   @tree.add(level, under)

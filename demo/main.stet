@@ -11,7 +11,7 @@ fn set_up() -> Hierarchy {
   )
   org.declare("plugins", Setting.list(default: [], policy: :nearest))
 
-  org.add_level("Acme")
+  org.add_level("Acme", under: none)
   org.add_level("Finance", under: "Acme")
   org.add_level("Ann", under: "Finance")
   org.add_level("Bo", under: "Finance")

@@ -4,7 +4,7 @@ import limits { Hierarchy, Setting }
 pub fn acme() -> Hierarchy {
   var org = Hierarchy.new()
   org.declare("timeout", Setting.number(30, :nearest))
-  org.add_level("acme")
+  org.add_level("acme", under: none)
   for department in ["sales", "legal"] { org.add_level(department, under: "acme") }
   for person in ["ann", "bo"] { org.add_level(person, under: "sales") }
   org.add_level("cy", under: "legal")
