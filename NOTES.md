@@ -18,3 +18,21 @@
 6. Every adjustment names a level whose restriction really ruled out the value before it, and the
    adjustments lead from my preference to my effective value.
 7. A preview changes nothing, and lists exactly those whose value the change would alter.
+
+## Other rules that a user would notice
+- A looser restriction at a lower level is accepted, and matters only once the tighter one is lifted.
+- Forcing a value overrides nothing. If a restriction above or below forbids it, that's a clash.
+- Adding a restriction that the level already has does nothing. Lifting one that it doesn't have fails.
+- Rules are taken from the top level down, and within a level in the order that they were added. A
+  replacement goes last.
+- An explanation names each rule that moves the value, even if a later one moves it further. Each
+  move starts again from the preference, so a value is never rounded twice.
+- Where several sets of rules clash, the one whose lowest rule is highest is reported. Mending it may
+  uncover another.
+- A preview leaves out a level whose value stays the same for a new reason, and one that has no value
+  both before and after.
+- A list's order counts, so forcing the same members in two orders is a clash.
+- A repaired list keeps the order and the repeats of what stays. Missing members go at the end, in the
+  order that they were required.
+- Names are compared exactly, and a level's name is unique in its whole hierarchy. There may be
+  several top levels.

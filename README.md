@@ -1,2 +1,123 @@
 # limits
-Combines restrictions from several levels of authority, and finds each setting's effective value.
+A Stet package that combines restrictions from several levels of authority and finds each setting's
+effective value. It explains each adjustment, previews who a change would affect, and reports
+restrictions that clash. Preferences are kept as they were given, so they come back when the limits
+loosen.
+
+Add it with `stet add PATH/TO/THIS/FOLDER local/limits`, and then:
+
+```stet
+import local/limits { Hierarchy, Setting }
+
+fn main() {
+  var org = Hierarchy.new()
+  org.declare("timeout", Setting.number(default: 30, policy: :nearest))
+  org.add_level("Acme", under: none)
+  org.add_level("Finance", under: "Acme")
+  org.add_level("Ann", under: "Finance")
+
+  org.restrict("Acme", "timeout", :at_most(60))
+  org.prefer("Ann", "timeout", :number(90))
+  Console.print("{org.resolve("Ann", "timeout")}")
+  // 60 (90 became 60 because Acme allows at most 60)
+
+  for impact in org.preview("Finance", "timeout", :add(:at_most(45))) {
+    Console.print("{impact.level} would be affected")  // Ann would be affected
+  }
+
+  org.lift("Acme", "timeout", :at_most(60))
+  if org.resolve("Ann", "timeout").value is :number(minutes) {
+    Console.print("{minutes} minutes")  // 90 minutes
+  }
+}
+```
+
+demo/main.stet goes on to choices, lists and clashes. Build it with
+`stet build demo/main.stet -o tmp/demo`, and run `tmp/demo`.
+
+## Settings and restrictions
+| Setting | Its values | Its restrictions, besides `:force(value)` |
+|-|-|-|
+| `Setting.number(default, policy)` | `:number(90)`, for any Int | `:at_least(5)`, `:at_most(60)`, `:step(15, origin: 0)`, `:only_numbers([30, 60])` |
+| `Setting.choice(options, default, policy)` | `:choice("team")` | `:only_choices(["private", "team"])` |
+| `Setting.list(default, policy)` | `:list(["vim"])` | `:require_members(["audit"])`, `:only_members(["audit", "vim"])` |
+
+A preference that's permitted is used as it is. Any other is moved by the setting's policy. A
+choice's options are declared from lowest to highest, and distance is counted in positions.
+
+| Policy | A number or a choice becomes | A list |
+|-|-|-|
+| `:nearest` | the closest permitted one, or the lower of two | loses its forbidden members, and gains the required ones |
+| `:down` | the closest below, or if there's none, the lowest | can't have this policy |
+| `:up` | the closest above, or if there's none, the highest | can't have this policy |
+| `:reset` | the default, moved as by `:nearest` if need be | becomes the default, changed as by `:nearest` if need be |
+
+## Calls on a Hierarchy
+A person is a level like any other, so any level may restrict and prefer. One with no preference
+takes the closest one above it, or else the default.
+
+| Call | What it does |
+|-|-|
+| `add_level(level, under)`, `declare(name, setting)` | Adds a level, or a setting. |
+| `restrict(level, setting, restriction)`, `lift(level, setting, restriction)` | Adds or removes one restriction. It binds that level and all those under it. |
+| `apply(level, setting, change)` | Makes a change: `:add(r)`, `:lift(r)` or `:replace(from, to)`. |
+| `preview(level, setting, change)` | Lists the levels whose value the change would alter, each with its `before` and `after`. |
+| `prefer(level, setting, value)`, `preference(level, setting)`, `clear_preference(level, setting)` | Saves, reads or forgets a level's own preference. |
+| `resolve(level, setting)` | Returns the effective `value`, what was `wanted`, and the `adjustments` between them, each with its `rule`, `from` and `to`. |
+| `limits(level, setting)` | Returns the combined `Limits`. Its `permits(value)` tests a value, and its `allowed()` gives what a slider or a menu should offer. |
+| `rules(level, setting)` | Lists each `restriction` that binds a level, with the `level` that imposes it. |
+| `clashes()` | Lists each setting and level at which the legal values run out. |
+
+A restriction is stored even if it leaves someone with no legal value, so preview it first. For those
+levels, `resolve` and `limits` fail with a `Clash`, which has the `rules` and the `levels()` to blame.
+A mistake, such as an unknown name or a value of the wrong kind, fails with a `Problem` and changes
+nothing.
+
+A Hierarchy is only in memory, and its levels can't be moved or removed. If you keep your own chart
+of who's under whom, you can do without it. Pass one person's rules from the top down:
+
+```stet
+import local/limits { Limits, Rule, Setting }
+
+fn main() {
+  rules = [
+    Rule { level: "Acme", restriction: :step(4, origin: 0) },
+    Rule { level: "Finance", restriction: :step(6, origin: 0) },
+  ]
+
+  combined = Limits.combine(Setting.number(default: 24, policy: :down), rules)
+  Console.print("{combined.resolve(:number(58)).value}")  // 48
+}
+```
+
+In bench/main.stet, resolving a number for a million people takes about a second, and previewing a
+cap on all of them takes a little longer.
+
+## What's proved
+These hold for every hierarchy, and for the whole range of Int.
+- An effective value satisfies every restriction at its level and at each level above.
+- A lower level never widens a limit: what's legal for it is legal for every level above it.
+- A saved preference is used whenever it's legal. Otherwise no legal value suits the policy better
+  than the one that's given. For a list, that's about which members it has, and not their order.
+- Only `prefer` and `clear_preference` change a preference. One that was in effect is in effect again
+  after a restriction has been added and lifted.
+- `resolve` fails with a clash exactly when no value is legal. The rules that it blames bind that
+  level and leave no value between them, and without any one of them the rest would leave one.
+- The adjustments lead from what was wanted to the effective value. Each names a rule that binds the
+  level, forbids the value before it, and permits the value after it.
+- No arithmetic overflows, and no index is out of range.
+
+## What's only tested
+These are compared with a slow model over generated histories, or tested by examples.
+- A preview lists just the levels whose value would change, with the right outcomes.
+- `clashes` misses none and repeats none. That each is real is proved.
+- Which preference a level inherits, the order of a repaired list, the values partway through an
+  explanation, and which clash is blamed when there are several.
+- That settings are declared as they're given, and that valid levels, restrictions and preferences
+  are accepted.
+- What each restriction means (`Restriction.permits`), which the proofs take as their definition,
+  and the wording of the messages.
+
+Two things are checked at run time, and panic if a caller gets them wrong: a step's size is at least
+1, and a list's policy is `:nearest` or `:reset`. For input from outside, use `StepSize.of(n)` and
+`ListPolicy.of(policy)`, which return none instead.

@@ -17,14 +17,6 @@ import ./core/restriction
 import ./core/rulebook
 import ./core/setting
 
-pub type Stride = range.Stride
-
-pub type Choices = allowed.Choices
-
-pub type Numbers = allowed.Numbers
-
-pub type Options = setting.Options
-
 // A tree of levels, with their restrictions and preferences. Most programs start here.
 pub type Hierarchy = hierarchy.Hierarchy
 
@@ -34,6 +26,7 @@ pub type Limits = combined.Limits
 // What a caller passes in.
 pub type Setting = setting.Setting
 pub type Kind = setting.Kind
+pub type Options = setting.Options
 pub type Policy = policy.Policy
 pub type ListPolicy = setting.ListPolicy
 pub type Value = restriction.Value
@@ -48,8 +41,13 @@ pub type Adjustment = resolution.Adjustment
 pub type ClashReport = hierarchy.ClashReport
 pub type Impact = hierarchy.Impact
 pub type Outcome = hierarchy.Outcome
+
+// The legal values, as `Limits.allowed` describes them.
 pub type Allowed = allowed.Allowed
 pub type Range = range.Range
+pub type Stride = range.Stride
+pub type Numbers = allowed.Numbers
+pub type Choices = allowed.Choices
 pub type Lists = lists.Lists
 
 // What a call can fail with.
