@@ -92,6 +92,7 @@ internal fn Range.on_step(self, size: StepSize, origin: Int) -> Range? {
 // Keeps the members at the positions `start`, `start + period` and so on.
 fn Range.every_nth(self, start: i128, period: Modulus) -> Range? {
   require 0 <= start < period
+  claim never panics
   claim every n: Int {
     (result is some(left) and left.has(n)) == (@has(n) and divides(period, @position(n) - start))
   }

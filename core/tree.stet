@@ -33,6 +33,7 @@ pub fn Tree.parent(self, level: Str) -> Str? { try try @parents.get(level) }
 
 // The levels from the top down to this one, which is the last.
 pub fn Tree.chain(self, level: Str) -> List<Text> {
+  claim terminates
   claim every other: Text { result.has(other) == @is_within(level, other) }
   claim result.size > 0 and result[result.size - 1] == level
 
