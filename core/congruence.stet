@@ -100,11 +100,4 @@ proof fn dividing_through(k: Int, factor: Int, target: Int, modulus: Int) {
   require modulus > 0, divides(factor, modulus)
   claim solves(k, factor, target, modulus)
     == (divides(factor, target) and divides(modulus / factor, k - target / factor))
-
-  if divides(factor, target) { scaling_both(modulus / factor, k - target / factor, factor) }
-}
-
-proof fn scaling_both(divisor: Int, n: Int, scale: Int) {
-  require divisor > 0, scale > 0
-  claim divides(scale * divisor, scale * n) == divides(divisor, n)
 }
