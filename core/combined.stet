@@ -20,6 +20,11 @@ pub type Limits {
 // Combines rules that are listed from the highest level down. Their order decides how things are
 // explained, and not what's legal.
 pub fn Limits.combine(setting: Setting, rules: [Rule]) -> Limits fails Problem | Clash {
+  // A mistake in any rule is refused, and is never passed off as a clash.
+  spec are_accepted = every rule in rules { setting.kind.accepts(rule.restriction) }
+
+  claim (fails Problem(_)) == not are_accepted
+  claim succeeds == (are_accepted and not are_contradictory(setting.kind, rules))
   claim if succeeds { identical(result.setting, setting) and result.rules == rules }
   claim if fails Clash(clash) { clash.is_fair_to(setting.kind, rules) }
 

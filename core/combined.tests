@@ -27,6 +27,23 @@ test "a restriction for another kind of setting is a mistake, and not a clash" {
   )
 }
 
+test "a mistake is refused wherever it is in the chain, even below a clash" {
+  mistakes: List<(Restriction, Problem)> = [
+    (:only_choices(["team", "pubilc"]), :unknown_option("pubilc")),
+    (:force(:choice("Team")), :unknown_option("Team")),
+    (:at_most(1), :wrong_kind("choice")),
+  ]
+
+  (mistake, expected) = each(mistakes)
+  setting = Setting.choice(["private", "team", "public"], "team", :down)
+  var rules: List<Rule> = [
+    rule("acme", :only_choices(["private", "team"])),
+    rule("sales", :only_choices([each("team", "public")])),
+  ]
+  rules.insert(each(0..3), rule("east", mistake))
+  expect Limits.combine(setting, rules) fails Problem(problem) and problem == expected
+}
+
 test "each level that moves a value is named, and the others aren't" {
   rules = [rule("acme", :at_most(50)), rule("sales", :at_least(10)), rule("east", :step(20, 0))]
 

@@ -63,6 +63,16 @@ pub spec fn Kind.has(self, value: Value) -> Bool {
   }
 }
 
+// Whether the restriction is for this kind of setting, and names only options that were declared.
+pub spec fn Kind.accepts(self, restriction: Restriction) -> Bool {
+  match restriction {
+    :at_least(_) | :at_most(_) | :step(_, _) | :only_numbers(_) => self is :number
+    :only_choices(choices) => self is :choice(options) and every one in choices { options.has(one) }
+    :only_members(_) | :require_members(_) => self is :list
+    :force(value) => @has(value)
+  }
+}
+
 pub spec fn Kind.is_legal(self, value: Value, rules: [Rule]) -> Bool {
   @has(value) and satisfies(value, rules)
 }
@@ -81,6 +91,8 @@ pub fn Kind.check_value(self, value: Value) fails Problem {
 
 // A misspelled option is refused, since it would silently rule out the one that was meant.
 pub fn Kind.check_restriction(self, restriction: Restriction) fails Problem {
+  claim succeeds == @accepts(restriction)
+
   match (self, restriction) {
     (_, :force(value)) => @check_value(value)
     (:number, :at_least(_) | :at_most(_) | :step(_, _) | :only_numbers(_)) => {}
