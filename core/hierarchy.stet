@@ -13,6 +13,10 @@ import ./setting { Setting }
 import ./tree { Tree, shares_ancestors }
 
 pub type Hierarchy { tree: Tree, entries: Map<Text, Entry> }
+  // A call that fails has changed nothing.
+  claim every pub method {
+    if fails { identical(self, old self) }
+  }
   // Nothing adds or loses a restriction except the three calls that are meant to.
   claim every pub method except [apply, restrict, lift] {
     every setting: Text {
@@ -54,12 +58,8 @@ pub fn Hierarchy.declare(edit self, name: Str, take setting: Setting) fails Prob
 
 // Changes a level's restrictions, even if that causes a clash, so that no lower level has a veto.
 pub fn Hierarchy.apply(edit self, level: Str, setting: Str, change: Change) fails Problem {
-  claim if succeeds {
-    every rule: Rule {
-      @imposes(setting, rule) == change.leaves(level, rule, (old self).imposes(setting, rule))
-    }
-  }
-
+  claim succeeds == (old self).accepts(level, setting, change)
+  claim if succeeds { @is_after(old self, level, setting, change) }
   claim every other: Text {
     if fails or other != setting { identical(@entries.get(other), (old @entries).get(other)) }
   }
@@ -70,15 +70,39 @@ pub fn Hierarchy.apply(edit self, level: Str, setting: Str, change: Change) fail
 
 pub fn Hierarchy.restrict(edit self, level: Str, setting: Str, take restriction: Restriction)
     fails Problem {
+  spec change = Change.add(old restriction)
+
+  claim succeeds == (old self).accepts(level, setting, change)
+  claim if succeeds { @is_after(old self, level, setting, change) }
   claim if succeeds {
     @imposes(setting, Rule { level, restriction: old restriction })
+  }
+
+  // Restricting never lets anyone have a value that they couldn't have before.
+  claim every who: Text {
+    every what: Text {
+      every value: Value {
+        if @is_legal(who, what, value) { (old self).is_legal(who, what, value) }
+      }
+    }
   }
 
   @apply(level, setting, :add(restriction))
 }
 
 pub fn Hierarchy.lift(edit self, level: Str, setting: Str, restriction: Restriction) fails Problem {
+  claim succeeds == (old self).accepts(level, setting, :lift(restriction))
+  claim if succeeds { @is_after(old self, level, setting, :lift(restriction)) }
   claim if succeeds { not @imposes(setting, Rule { level, restriction }) }
+
+  // Lifting never takes a legal value away from anyone.
+  claim every who: Text {
+    every what: Text {
+      every value: Value {
+        if (old self).is_legal(who, what, value) { @is_legal(who, what, value) }
+      }
+    }
+  }
 
   @apply(level, setting, :lift(restriction))
 }
@@ -217,6 +241,31 @@ pub spec fn Hierarchy.is_fair(self, level: Str, setting: Str, clash: Clash) -> B
   @entries.get(setting) is some(entry)
     and clash.is_fair_to(entry.setting.kind, clash.rules)
     and every rule in clash.rules { @binds(level, setting, rule) }
+}
+
+pub spec fn Hierarchy.accepts(self, level: Str, setting: Str, change: Change) -> Bool {
+  @tree.has(level)
+    and @entries.get(setting) is some(entry)
+    and entry.rulebook.accepts(entry.setting.kind, level, change)
+}
+
+// Whether this one change has been made, and all of the other restrictions are as they were.
+pub spec fn Hierarchy.is_after(
+  self,
+  earlier: Hierarchy,
+  level: Str,
+  setting: Str,
+  change: Change,
+) -> Bool {
+  @knows(level, setting)
+    and earlier.knows(level, setting)
+    and @entries[setting].rulebook.is_after(earlier.entries[setting].rulebook, level, change)
+    and (every rule: Rule {
+      @imposes(setting, rule) == change.leaves(level, rule, earlier.imposes(setting, rule))
+    })
+    and every other: Text {
+      other == setting or identical(@entries.get(other), earlier.entries.get(other))
+    }
 }
 
 pub spec fn Hierarchy.saved(self, level: Str, setting: Str) -> Value? {

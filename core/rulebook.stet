@@ -31,6 +31,19 @@ pub spec fn Change.leaves(self, level: Str, rule: Rule, was_in_force: Bool) -> B
   }
 }
 
+// A level's own restrictions, in order, once this change has been made to them.
+pub spec fn Change.applied_to(self, own: [Restriction]) -> [Restriction] {
+  match self {
+    :add(added) => including(own, added)
+    :lift(lifted) => own.filter(restriction => restriction != lifted)
+    :replace(from, to) => including(own.filter(restriction => restriction != from), to)
+  }
+}
+
+spec fn including(own: [Restriction], added: Restriction) -> [Restriction] {
+  if own.has(added) { own } else { own + [added] }
+}
+
 pub type Rulebook { by_level: Map<Text, List<Restriction>> }
 
 pub fn Rulebook.new() -> Rulebook { Rulebook { by_level: Map() } }
@@ -43,6 +56,22 @@ pub fn Rulebook.imposed_by(self, level: Str) -> [Restriction] { @by_level.get(le
 
 pub spec fn Rulebook.has(self, rule: Rule) -> Bool { @imposed_by(rule.level).has(rule.restriction) }
 
+// Whether what's added suits the setting, and what's lifted is the level's own.
+pub spec fn Rulebook.accepts(self, kind: Kind, level: Str, change: Change) -> Bool {
+  match change {
+    :add(added) => kind.accepts(added)
+    :lift(lifted) => @imposed_by(level).has(lifted)
+    :replace(from, to) => @imposed_by(level).has(from) and kind.accepts(to)
+  }
+}
+
+// Whether this is the earlier rulebook with just that change made.
+pub spec fn Rulebook.is_after(self, earlier: Rulebook, level: Str, change: Change) -> Bool {
+  @imposed_by(level) == change.applied_to(earlier.imposed_by(level)) and every other: Text {
+    other == level or @imposed_by(other) == earlier.imposed_by(other)
+  }
+}
+
 pub fn Rulebook.rules_along(self, chain: [Text]) -> List<Rule> {
   claim every rule: Rule { result.has(rule) == (chain.has(rule.level) and @has(rule)) }
 
@@ -50,7 +79,8 @@ pub fn Rulebook.rules_along(self, chain: [Text]) -> List<Rule> {
 }
 
 pub fn Rulebook.apply(edit self, kind: Kind, level: Str, change: Change) fails Problem {
-  claim if fails { identical(self, old self) }
+  claim succeeds == (old self).accepts(kind, level, change)
+  claim if succeeds { @is_after(old self, level, change) } else { identical(self, old self) }
   claim if succeeds {
     every rule: Rule {
       @has(rule) == change.leaves(level, rule, (old self).has(rule))

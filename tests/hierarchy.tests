@@ -26,6 +26,15 @@ test "a lower level can't block a cap, and the clash lasts until one side is lif
   expect org.limits("ann", "timeout").permits(:number(60))
 }
 
+test "a looser cap doesn't displace the same level's tighter one" {
+  var org = acme()
+  for cap in [45, 60] { org.restrict("sales", "timeout", :at_most(cap)) }
+  org.prefer("ann", "timeout", :number(90))
+  expect org.resolve("ann", "timeout").value == :number(45)
+  org.lift("sales", "timeout", :at_most(45))
+  expect org.resolve("ann", "timeout").value == :number(60)
+}
+
 test "a misspelled name is refused, and isn't taken to have no limits" {
   var org = acme()
   expect org.limits("anne", "timeout") fails :unknown_level("anne")
