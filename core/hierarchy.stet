@@ -17,6 +17,12 @@ pub type Hierarchy { tree: Tree, entries: Map<Text, Entry> }
   claim every pub method {
     if fails { identical(self, old self) }
   }
+  // Nothing adds, moves or loses a level except the call that's meant to.
+  claim every pub method except [add_level] { identical(@tree, old @tree) }
+  // Nothing adds, alters or loses a setting except the call that's meant to.
+  claim every pub method except [declare] {
+    every setting: Text { identical(@declared(setting), (old self).declared(setting)) }
+  }
   // Nothing adds or loses a restriction except the three calls that are meant to.
   claim every pub method except [apply, restrict, lift] {
     every setting: Text {
@@ -41,17 +47,39 @@ ClashReport is Shown {
   fn text(self) -> Text { "{@setting} at {@level}: {@clash}" }
 }
 
-pub fn Hierarchy.new() -> Hierarchy { Hierarchy { tree: Tree.new(), entries: Map() } }
+pub fn Hierarchy.new() -> Hierarchy {
+  claim every name: Text { not result.has_level(name) and result.declared(name) is none }
+
+  Hierarchy { tree: Tree.new(), entries: Map() }
+}
 
 // Adds an organization, a department, a person or any other level. `under` has no default, since a
 // level that was left at the top by mistake would escape every limit.
 pub fn Hierarchy.add_level(edit self, level: Str, under: Str?) fails Problem {
+  claim succeeds
+    == (not (old self).has_level(level) and if under is some(above) { (old self).has_level(above) })
+  claim if succeeds { @has_level(level) and @parent(level) == under }
   claim if succeeds and under is some(parent) { @is_within(level, parent) }
+  claim identical(@entries, old @entries)
+  claim every other: Text {
+    other == level
+      or (@has_level(other) == (old self).has_level(other)
+        and @parent(other) == (old self).parent(other))
+  }
 
   @tree.add(level, under)
 }
 
 pub fn Hierarchy.declare(edit self, name: Str, take setting: Setting) fails Problem {
+  claim succeeds == ((old self).declared(name) is none)
+  claim if succeeds {
+    @declared(name) is some(stored) and identical(stored, old setting)
+  }
+
+  claim every other: Text {
+    other == name or identical(@entries.get(other), (old @entries).get(other))
+  }
+
   if @entries.has(name) { fail :duplicate_setting(name) }
   @entries[name] = Entry { setting, rulebook: Rulebook.new(), preferences: Map() }
 }
@@ -119,6 +147,7 @@ pub fn Hierarchy.rules(self, level: Str, setting: Str) -> List<Rule> fails Probl
 
 pub fn Hierarchy.limits(self, level: Str, setting: Str) -> Limits fails Problem | Clash {
   claim (fails Problem(_)) == not @knows(level, setting)
+  claim if succeeds { identical(result.setting, @entries[setting].setting) }
   claim if succeeds {
     every value: Value { result.is_legal(value) == @is_legal(level, setting, value) }
   }
@@ -130,6 +159,8 @@ pub fn Hierarchy.limits(self, level: Str, setting: Str) -> Limits fails Problem 
 
 // Saves a preference as it's given, whether or not it's permitted at the moment.
 pub fn Hierarchy.prefer(edit self, level: Str, setting: Str, value: Value) fails Problem {
+  // Whether it's accepted doesn't depend on the restrictions.
+  claim succeeds == (@knows(level, setting) and @entries[setting].setting.kind.has(value))
   claim if succeeds {
     @saved_only(old self, level, setting, value)
   } else {
@@ -142,6 +173,7 @@ pub fn Hierarchy.prefer(edit self, level: Str, setting: Str, value: Value) fails
 }
 
 pub fn Hierarchy.clear_preference(edit self, level: Str, setting: Str) fails Problem {
+  claim succeeds == @knows(level, setting)
   claim if succeeds {
     @saved_only(old self, level, setting, none)
   } else {
@@ -220,6 +252,12 @@ fn Hierarchy.entry(self, level: Str, setting: Str) -> edit Entry fails Problem {
 pub spec fn Hierarchy.knows(self, level: Str, setting: Str) -> Bool {
   @tree.has(level) and @entries.has(setting)
 }
+
+pub spec fn Hierarchy.has_level(self, level: Str) -> Bool { @tree.has(level) }
+
+pub spec fn Hierarchy.parent(self, level: Str) -> Str? { @tree.parent(level) }
+
+pub spec fn Hierarchy.declared(self, setting: Str) -> Setting? { @entries.get(setting)?.setting }
 
 pub spec fn Hierarchy.is_within(self, level: Str, top: Str) -> Bool { @tree.is_within(level, top) }
 

@@ -20,13 +20,25 @@ pub type Setting {
   claim @kind.has(@default)
 
 pub fn Setting.number(default: Int, policy: Policy) -> Setting {
+  claim result.kind is :number and result.default == :number(default) and result.policy == policy
+
   Setting { kind: :number, default: :number(default), policy }
 }
 
 // List the options from lowest to highest.
 pub fn Setting.choice(options: [Text], default: Str, policy: Policy) -> Setting fails Problem {
+  spec are_distinct = every at, option in options { not options[..at].has(option) }
+
+  claim succeeds == (are_distinct and options.has(default))
+  claim if succeeds { result.kind is :choice(stored) and stored.keys() == options }
+  claim if succeeds {
+    result.default == :choice(default) and result.policy == policy
+  }
+
   var distinct = Set<Text>()
-  for option in options {
+  for at, option in options {
+    invariant distinct.keys() == options[..at]
+
     // An option with two positions would leave it unclear which way is down.
     if not distinct.add(option) { fail :duplicate_option(option) }
   }
@@ -36,6 +48,8 @@ pub fn Setting.choice(options: [Text], default: Str, policy: Policy) -> Setting 
 }
 
 pub fn Setting.list(default: [Text], policy: ListPolicy) -> Setting {
+  claim result.kind is :list and result.default == :list(default) and result.policy == policy
+
   Setting { kind: :list, default: :list(default), policy }
 }
 
