@@ -87,6 +87,17 @@ test "a list is repaired, or reset and then repaired" {
     == :list(["git", "audit"])
 }
 
+test "a list's repeats are kept, and count when it's forced" {
+  setting = Setting.list([], :nearest)
+  rules = [rule("acme", :only_members(["a", "c"])), rule("sales", :require_members(["c", "c"]))]
+  expect Limits.combine(setting, rules).resolve(:list(["a", "b", "a"])).value
+    == :list(["a", "a", "c"])
+
+  twice = rule("acme", :force(:list(["a", "a"])))
+  expect Limits.combine(setting, [twice]).resolve(:list(["a"])).value == :list(["a", "a"])
+  expect Limits.combine(setting, [twice, rule("sales", :force(:list(["a"])))]) fails Clash { .. }
+}
+
 test "a preference of the wrong kind is refused" {
   expect Limits.combine(Setting.number(0, :up), []).resolve(:choice("1")) fails :wrong_kind(
     "number"

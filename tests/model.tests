@@ -17,7 +17,8 @@ pub data World { shape: Shape, any_policy: Policy, default: ValueSeed }
 
 const options: List<Text> = ["a", "b", "c", "d"]
 
-fn names(letters: [Letter]) -> List<Text> { Set.of(letters).map(letter => "{letter}") }
+// Repeats are kept, in a value and in a restriction alike.
+fn names(letters: [Letter]) -> List<Text> { letters.map(letter => "{letter}") }
 
 fn World.policy(self) -> Policy {
   if @shape == :list and @any_policy != :reset { :nearest } else { @any_policy }
@@ -90,8 +91,28 @@ fn obeys(value: Value, restriction: Restriction) -> Bool {
   }
 }
 
+fn obeys_all(value: Value, rules: [Rule]) -> Bool {
+  rules.all(rule => obeys(value, rule.restriction))
+}
+
+fn forced_value(rules: [Rule]) -> Value? {
+  for rule in rules {
+    if rule.restriction is :force(value) { return value }
+  }
+
+  none
+}
+
+// Lists with repeats are left out unless one is forced. No other rule can tell such a list from the
+// same one without its repeats, so this is empty just when no value is legal.
 pub fn World.legal_values(self, rules: [Rule]) -> List<Value> {
-  @every_value().filter(value => rules.all(rule => obeys(value, rule.restriction)))
+  candidates: List<Value> = if forced_value(rules) is some(value) {
+    [value]
+  } else {
+    @every_value()
+  }
+
+  candidates.filter(value => obeys_all(value, rules))
 }
 
 // Returns none if no value is legal.
@@ -107,9 +128,9 @@ pub fn World.resolve(self, rules: [Rule], wanted: Value) -> Resolution? {
 }
 
 fn World.effective_value(self, rules: [Rule], wanted: Value) -> Value? {
+  if obeys_all(wanted, rules) { return wanted }
   legal = @legal_values(rules)
-  if legal.has(wanted) { return wanted }
-  if legal.size <= 1 { return legal.first() }
+  if legal.is_empty() or forced_value(rules) is not none { return legal.first() }
   target = if @policy() == :reset { @value(@default) } else { wanted }
   if target is :list(members) { return :list(repaired(members, rules)) }
   match @policy() {
@@ -146,4 +167,8 @@ pub fn World.expect_fair_blame(self, blamed: [Rule], rules: [Rule]) {
   for spared in blamed {
     expect not @legal_values(blamed.filter(rule => rule != spared)).is_empty()
   }
+
+  // No clash ends higher up than this one.
+  expect rules.find(blamed[blamed.size - 1]) is some(lowest)
+    and not @legal_values(rules[..lowest]).is_empty()
 }
