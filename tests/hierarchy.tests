@@ -101,6 +101,18 @@ test "each clash is reported once, at the level where it starts" {
   ]
 }
 
+test "clashes are reported for every setting that has one" {
+  var org = acme()
+  for setting in ["quota", "retries"] { org.declare(setting, Setting.number(0, :up)) }
+  for (setting, level) in [("timeout", "sales"), ("retries", "sales"), ("retries", "cy")] {
+    org.restrict("acme", setting, :at_most(60))
+    org.restrict(level, setting, :at_least(90))
+  }
+
+  expect org.clashes().map(report => "{report.setting} at {report.level}")
+    == ["timeout at sales", "retries at sales", "retries at cy"]
+}
+
 test "departments that disagree don't clash, since neither is under the other" {
   var org = acme()
   org.restrict("sales", "timeout", :at_least(90))

@@ -1,28 +1,39 @@
 // Runs a Hierarchy and a plain model of one through the same generated history.
 
-import limits { Change, Clash, Hierarchy, Impact, Outcome, Resolution, Rule, Value }
+import limits { Change, Clash, ClashReport, Hierarchy, Impact, Outcome, Resolution, Rule, Value }
 import ./model { RestrictionSeed, ValueSeed, World }
 
 // A level is under those that its name starts with. There are two separate organizations.
 const levels: List<Text> = ["a", "aa", "ab", "b", "aaa", "aba", "aab", "ba", "aaaa"]
 
-type Level = Int where 0 <= it < levels.size
+// Picks one of the levels, settings or rules that there are.
+type Pick = Int where 0 <= it < 24
 
-// A number picks one of the rules that are in force.
-type Step =
-  | restrict(Level, RestrictionSeed)
-  | lift(u8)
-  | replace(u8, RestrictionSeed)
-  | prefer(Level, ValueSeed)
-  | clear(Level)
+// Whether a change is made by `apply`, or by `restrict` or `lift`.
+type Route = apply | shorthand
 
-type Model { world: World, rules: List<Rule> = [], preferences: Map<Text, Value> = Map() }
+type Action =
+  | restrict(RestrictionSeed, Route)
+  | lift(rule: Pick, Route)
+  | replace(rule: Pick, RestrictionSeed)
+  | prefer(ValueSeed)
+  | clear
 
-fn Model.rules_for(self, level: Str) -> List<Rule> {
+type Step { level: Pick, setting: Pick, action: Action }
+
+// All that the model knows of one setting.
+type Book {
+  name: Text,
+  world: World,
+  rules: List<Rule> = [],
+  preferences: Map<Text, Value> = Map(),
+}
+
+fn Book.rules_for(self, level: Str) -> List<Rule> {
   @rules.filter(rule => level.starts_with(rule.level)).sorted_by(rule => rule.level.size)
 }
 
-fn Model.resolve(self, level: Str) -> Resolution? {
+fn Book.resolve(self, level: Str) -> Resolution? {
   var wanted = @world.value(@world.default)
   for size in 1..=level.size {
     if @preferences.get(level[..size]) is some(preference) { wanted = preference }
@@ -31,85 +42,118 @@ fn Model.resolve(self, level: Str) -> Resolution? {
   @world.resolve(@rules_for(level), wanted)
 }
 
-// Takes a step that's about restrictions, and returns it as a level and a change.
-fn Model.change_rules(edit self, step: Step) -> (Text, Change)? {
-  match step {
-    :restrict(level, seed) => {
-      restriction = @world.restriction(seed)
-      @rules.push_unique(Rule { level: levels[level], restriction })
-      (levels[level], :add(restriction))
+fn Book.remove_rule(edit self, pick: Pick) -> Rule? {
+  if @rules.is_empty() { none } else { @rules.remove(pick % @rules.size) }
+}
+
+// The real hierarchy, beside its model.
+type Run { org: Hierarchy, levels: List<Text> = [], books: List<Book> = [] }
+
+fn Run.new(worlds: [World]) -> Run {
+  var run = Run { org: Hierarchy.new() }
+  for at, world in worlds { run.declare("setting {at}", world) }
+  for level in levels { run.add_level(level) }
+  run
+}
+
+fn Run.declare(edit self, name: Str, world: World) {
+  @org.declare(name, world.setting())
+  @books.push(Book { name, world })
+}
+
+fn Run.add_level(edit self, level: Str) {
+  @org.add_level(level, if level.size > 1 { level[..level.size - 1] } else { none })
+  @levels.push(level)
+}
+
+fn Run.take_step(edit self, step: Step) {
+  level = @levels[step.level % @levels.size]
+  edit book = @books[step.setting % @books.size]
+  match step.action {
+    :restrict(seed, route) => {
+      restriction = book.world.restriction(seed)
+      book.rules.push_unique(Rule { level, restriction })
+      change_as_previewed(edit @org, @levels, level, book.name, :add(restriction), route)
     }
-    :lift(pick) if not @rules.is_empty() => {
-      lifted = @rules.remove(Int(pick) % @rules.size)
-      (lifted.level, :lift(lifted.restriction))
+    :lift(pick, route) => if book.remove_rule(pick) is some(rule) {
+      change_as_previewed(edit @org, @levels, rule.level, book.name, :lift(rule.restriction), route)
     }
-    :replace(pick, seed) if not @rules.is_empty() => {
-      lifted = @rules.remove(Int(pick) % @rules.size)
-      restriction = @world.restriction(seed)
-      @rules.push_unique(Rule { level: lifted.level, restriction })
-      (lifted.level, :replace(lifted.restriction, restriction))
+    :replace(pick, seed) => if book.remove_rule(pick) is some(rule) {
+      restriction = book.world.restriction(seed)
+      book.rules.push_unique(Rule { level: rule.level, restriction })
+      change = Change.replace(rule.restriction, restriction)
+      change_as_previewed(edit @org, @levels, rule.level, book.name, change, :apply)
     }
-    else => none
+    :prefer(seed) => {
+      @org.prefer(level, book.name, book.world.value(seed))
+      book.preferences[level] = book.world.value(seed)
+    }
+    :clear => {
+      @org.clear_preference(level, book.name)
+      book.preferences.swap_remove(level)
+    }
   }
 }
 
-fn outcome(org: Hierarchy, level: Str) -> Outcome {
-  Outcome.resolved(org.resolve(level, "used")) catch Clash(clash) { :clash(clash) }
+fn outcome(org: Hierarchy, level: Str, setting: Str) -> Outcome {
+  Outcome.resolved(org.resolve(level, setting)) catch Clash(clash) { :clash(clash) }
 }
 
-fn apply_as_previewed(edit org: Hierarchy, level: Str, change: Change) {
+fn make_change(edit org: Hierarchy, level: Str, setting: Str, change: Change, route: Route) {
+  match (route, change) {
+    (:shorthand, :add(restriction)) => org.restrict(level, setting, restriction)
+    (:shorthand, :lift(restriction)) => org.lift(level, setting, restriction)
+    else => org.apply(level, setting, change)
+  }
+}
+
+fn change_as_previewed(
+  edit org: Hierarchy,
+  everyone: [Text],
+  level: Str,
+  setting: Str,
+  change: Change,
+  route: Route,
+) {
   earlier = copy org
-  org.apply(level, "used", change)
-  everyone = levels.map(who => Impact {
+  make_change(edit org, level, setting, change, route)
+  impacts = everyone.map(who => Impact {
     level: who,
-    before: outcome(earlier, who),
-    after: outcome(org, who),
+    before: outcome(earlier, who, setting),
+    after: outcome(org, who, setting),
   })
 
-  expect earlier.preview(level, "used", change)
-    == everyone.filter(impact => impact.before.value() != impact.after.value())
+  expect earlier.preview(level, setting, change)
+    == impacts.filter(impact => impact.before.value() != impact.after.value())
 }
 
-fn expect_agreement(org: Hierarchy, model: Model) {
-  reports = org.clashes()
-  for level in levels {
-    expect org.preference(level, "used") == model.preferences.get(level)
-    expect org.resolve(level, "untouched").value == model.world.value(model.world.default)
-    reported =
-      reports.filter(report => report.level == level).map(report => (report.setting, report.clash))
-    match outcome(org, level) {
-      :resolved(resolution) => expect resolution == model.resolve(level) and reported == []
-      :clash(clash) => {
-        model.world.expect_fair_blame(clash.rules, model.rules_for(level))
-        starts_here = model.resolve(level[..level.size - 1]) is not none
-        expect reported == if starts_here { [("used", clash)] } else { [] }
+fn Run.expect_agreement(self) {
+  var expected = List<ClashReport>()
+  for book in @books {
+    for level in @levels {
+      expect @org.preference(level, book.name) == book.preferences.get(level)
+      expect @org.rules(level, book.name) == book.rules_for(level)
+      match outcome(@org, level, book.name) {
+        :resolved(resolution) => expect resolution == book.resolve(level)
+        :clash(clash) => {
+          book.world.expect_fair_blame(clash.rules, book.rules_for(level))
+          starts_here = book.resolve(level[..level.size - 1]) is not none
+          if starts_here {
+            expected.push(ClashReport { setting: book.name, level, clash })
+          }
+        }
       }
     }
   }
+
+  reports = @org.clashes()
+  expect reports.size == expected.size and expected.all(report => reports.has(report))
 }
 
-test "a hierarchy and its previews agree with the model" (world: World, steps: List<Step>) {
-  var org = Hierarchy.new(), model = Model { world }
-  for name in ["untouched", "used"] { org.declare(name, world.setting()) }
-  for level in levels {
-    org.add_level(level, if level.size > 1 { level[..level.size - 1] } else { none })
-  }
-
+test "a hierarchy and its previews agree with the model" (worlds: [World; 2], steps: List<Step>) {
+  var run = Run.new(worlds)
   for step in steps {
-    match step {
-      :prefer(level, seed) => {
-        org.prefer(levels[level], "used", world.value(seed))
-        model.preferences[levels[level]] = world.value(seed)
-      }
-      :clear(level) => {
-        org.clear_preference(levels[level], "used")
-        model.preferences.swap_remove(levels[level])
-      }
-      else => if model.change_rules(step) is some((level, change)) {
-        apply_as_previewed(edit org, level, change)
-      }
-    }
-
-    expect_agreement(org, model)
+    run.take_step(step)
+    run.expect_agreement()
   }
 }
