@@ -1,10 +1,13 @@
 // Runs a Hierarchy and a plain model of one through the same generated history.
 
-import limits { Change, Clash, ClashReport, Hierarchy, Impact, Outcome, Resolution, Rule, Value }
-import ./model { RestrictionSeed, ValueSeed, World }
+import limits {
+  Change, Clash, ClashReport, Hierarchy, Impact, Outcome, Problem, Resolution, Restriction, Rule,
+  Value,
+}
+import ./model { Letter, RestrictionSeed, Shape, ValueSeed, World }
 
 // A level is under those that its name starts with. There are two separate organizations.
-const levels: List<Text> = ["a", "aa", "ab", "b", "aaa", "aba", "aab", "ba", "aaaa"]
+const first_levels: List<Text> = ["a", "aa", "ab", "b", "aaa", "aba", "aab", "ba", "aaaa"]
 
 // Picks one of the levels, settings or rules that there are.
 type Pick = Int where 0 <= it < 24
@@ -18,6 +21,11 @@ type Action =
   | replace(rule: Pick, RestrictionSeed)
   | prefer(ValueSeed)
   | clear
+  | add_level(Letter, is_at_top: Bool)
+  | declare(Letter, World)
+  | blunder(Mistake, RestrictionSeed)
+
+type Mistake = unknown_level | unknown_setting | wrong_kind | unknown_option | unknown_rule | move
 
 type Step { level: Pick, setting: Pick, action: Action }
 
@@ -51,18 +59,29 @@ type Run { org: Hierarchy, levels: List<Text> = [], books: List<Book> = [] }
 
 fn Run.new(worlds: [World]) -> Run {
   var run = Run { org: Hierarchy.new() }
-  for at, world in worlds { run.declare("setting {at}", world) }
-  for level in levels { run.add_level(level) }
+  for at, world in worlds { run.declare(Letter.all[at].name, world) }
+  for level in first_levels { run.add_level(level) }
   run
 }
 
 fn Run.declare(edit self, name: Str, world: World) {
+  if @books.any(book => book.name == name) {
+    expect @org.declare(name, world.setting()) fails :duplicate_setting(named) and named == name
+    return
+  }
+
   @org.declare(name, world.setting())
   @books.push(Book { name, world })
 }
 
 fn Run.add_level(edit self, level: Str) {
-  @org.add_level(level, if level.size > 1 { level[..level.size - 1] } else { none })
+  under = if level.size > 1 { level[..level.size - 1] } else { none }
+  if @levels.has(level) {
+    expect @org.add_level(level, under) fails :duplicate_level(named) and named == level
+    return
+  }
+
+  @org.add_level(level, under)
   @levels.push(level)
 }
 
@@ -92,6 +111,78 @@ fn Run.take_step(edit self, step: Step) {
       @org.clear_preference(level, book.name)
       book.preferences.swap_remove(level)
     }
+    :add_level(letter, is_at_top) =>
+      @add_level(if is_at_top { "{letter}" } else { "{level}{letter}" })
+    :declare(letter, world) => @declare(letter.name, world)
+    :blunder(mistake, seed) => blunder(edit @org, book, level, mistake, seed)
+  }
+}
+
+// Makes each call that can have this mistake. The model stays as it was, so the hierarchy has to.
+fn blunder(edit org: Hierarchy, book: Book, level: Str, mistake: Mistake, seed: RestrictionSeed) {
+  (world, setting) = (book.world, book.name)
+  (restriction, value) = (world.restriction(seed), world.value(seed.value))
+  match mistake {
+    :unknown_level => {
+      expect org.add_level("new", under: "nobody") fails :unknown_level("nobody")
+      expect org.resolve("new", setting) fails :unknown_level("new")
+      expect_unknown(edit org, "nobody", setting, value, :unknown_level("nobody"))
+    }
+    :unknown_setting =>
+      expect_unknown(edit org, level, "nothing", value, :unknown_setting("nothing"))
+    :wrong_kind => for shape in Shape.all.filter(shape => shape != world.shape) {
+      other = World { ..world, shape }
+      problem = Problem.wrong_kind(world.shape.name)
+      expect_bad_restriction(edit org, book, level, other.restriction(seed), problem)
+      expect org.prefer(level, setting, other.value(seed.value)) fails found and found == problem
+    }
+    :unknown_option => if world.shape == :choice {
+      misspelled = Restriction.only_choices([seed.value.letter.name, "z"])
+      expect_bad_restriction(edit org, book, level, misspelled, :unknown_option("z"))
+      expect_bad_restriction(edit org, book, level, :force(:choice("z")), :unknown_option("z"))
+      expect org.prefer(level, setting, :choice("z")) fails :unknown_option("z")
+    }
+    :unknown_rule => for lifted in [restriction] + book.rules.map(rule => rule.restriction) {
+      rule = Rule { level, restriction: lifted }
+      if book.rules.has(rule) { continue }
+      expect_refused(edit org, level, setting, :lift(lifted), :unknown_rule(rule))
+      expect_refused(edit org, level, setting, :replace(lifted, restriction), :unknown_rule(rule))
+    }
+    :move => {
+      expect org.add_level(level, under: none) fails :duplicate_level(_)
+      expect org.add_level(level, under: "b") fails :duplicate_level(_)
+    }
+  }
+}
+
+fn expect_unknown(edit org: Hierarchy, level: Str, setting: Str, value: Value, problem: Problem) {
+  expect_refused(edit org, level, setting, :add(:force(value)), problem)
+  expect_refused(edit org, level, setting, :lift(:force(value)), problem)
+  expect org.prefer(level, setting, value) fails found and found == problem
+  expect org.clear_preference(level, setting) fails found and found == problem
+  expect org.preference(level, setting) fails found and found == problem
+  expect org.rules(level, setting) fails found and found == problem
+  expect org.resolve(level, setting) fails Problem(found) and found == problem
+}
+
+// It can't be added, and it can't replace any rule that's in force.
+fn expect_bad_restriction(
+  edit org: Hierarchy,
+  book: Book,
+  level: Str,
+  bad: Restriction,
+  problem: Problem,
+) {
+  expect_refused(edit org, level, book.name, :add(bad), problem)
+  for rule in book.rules {
+    expect_refused(edit org, rule.level, book.name, :replace(rule.restriction, bad), problem)
+  }
+}
+
+fn expect_refused(edit org: Hierarchy, level: Str, setting: Str, change: Change, problem: Problem) {
+  expect org.preview(level, setting, change) fails found and found == problem
+  for route in Route.all {
+    expect make_change(edit org, level, setting, change, route) fails found and found == problem
   }
 }
 
