@@ -205,6 +205,8 @@ pub fn Hierarchy.resolve(self, level: Str, setting: Str) -> Resolution fails Pro
   claim (fails Problem(_)) == not @knows(level, setting)
   claim if fails Clash(clash) { @is_fair(level, setting, clash) }
 
+  claim if succeeds { result.wanted == @wanted_by(level, setting) }
+
   // A saved preference is what's wanted, and is given whenever it's legal.
   claim if succeeds and @saved(level, setting) is some(saved) {
     result.wanted == saved and if @is_legal(level, setting, saved) { result.value == saved }
@@ -216,6 +218,7 @@ pub fn Hierarchy.resolve(self, level: Str, setting: Str) -> Resolution fails Pro
   }
 
   wanted = @entry(level, setting).wanted_along(@tree.chain(level))
+  proof closest_is_inherited(self, level, setting)
   @limits(level, setting).resolve(wanted)
 }
 
@@ -238,6 +241,8 @@ pub fn Hierarchy.clashes(self) -> List<ClashReport> {
 }
 
 fn Entry.wanted_along(self, chain: [Text]) -> read Value {
+  claim result == @last_saved(chain)
+
   closest = chain.last_where(level => @preferences.has(level)) else return @setting.default
   @preferences[closest]
 }
@@ -310,6 +315,20 @@ pub spec fn Hierarchy.saved(self, level: Str, setting: Str) -> Value? {
   @entries.get(setting)?.preferences.get(level)
 }
 
+// A level's own preference, or else what its parent wants, or at the top, the default.
+pub spec fn Hierarchy.wanted_by(self, level: Str, setting: Str) -> Value? {
+  decreases @tree.order(level) + 1
+
+  if @saved(level, setting) is some(own) { return own }
+  above = @parent(level) else return @declared(setting)?.default
+  @wanted_by(above, setting)
+}
+
+spec fn Entry.last_saved(self, chain: [Text]) -> Value {
+  last = chain.last() else return @setting.default
+  @preferences.get(last) else @last_saved(chain[..chain.size - 1])
+}
+
 // Whether this one preference is now the given value, and all of the others are as they were.
 spec fn Hierarchy.saved_only(
   self,
@@ -333,4 +352,12 @@ pub proof fn never_widens(org: Hierarchy, lower: Text, upper: Text, setting: Tex
   }
 
   shares_ancestors(org.tree, lower, upper)
+}
+
+proof fn closest_is_inherited(org: Hierarchy, level: Str, setting: Str) {
+  require org.entries.has(setting)
+  decreases org.tree.order(level) + 1
+  claim org.wanted_by(level, setting) == org.entries[setting].last_saved(org.tree.path(level))
+
+  if org.parent(level) is some(above) { closest_is_inherited(org, above, setting) }
 }

@@ -34,12 +34,14 @@ pub fn Tree.parent(self, level: Str) -> Str? { try try @parents.get(level) }
 // The levels from the top down to this one, which is the last.
 pub fn Tree.chain(self, level: Str) -> List<Text> {
   claim terminates
+  claim result == @path(level)
   claim every other: Text { result.has(other) == @is_within(level, other) }
   claim result.size > 0 and result[result.size - 1] == level
 
   var upward = List<Text>(), current = level
   loop {
     decreases order(@parents, current) + 1
+    invariant @path(level) == @path(current) + upward.reversed()
     invariant (upward.first() else current) == level
     invariant every other: Text {
       @is_within(level, other) == (upward.has(other) or @is_within(current, other))
@@ -73,6 +75,18 @@ pub spec fn Tree.is_within(self, level: Str, top: Str) -> Bool {
 
   level == top or (@parent(level) is some(above) and @is_within(above, top))
 }
+
+// The levels from the top down to this one.
+pub spec fn Tree.path(self, level: Str) -> [Text] {
+  decreases @order(level) + 1
+  claim result.size > 0 and result[result.size - 1] == level
+
+  above = @parent(level) else return [level]
+  @path(above) + [level]
+}
+
+// A level's position, which is after its parent's, so that a definition or a proof can walk upward.
+pub spec fn Tree.order(self, level: Str) -> Int { order(@parents, level) }
 
 spec fn order(parents: Map<Text, Text?>, level: Str) -> Int { parents.position(level) else -1 }
 
