@@ -25,6 +25,7 @@ Clash is Shown {
 internal fn Clash.among(kind: Kind, rules: [Rule]) -> Clash {
   proved require are_contradictory(kind, rules)
   claim result.is_fair_to(kind, rules)
+  claim result.is_highest_in(kind, rules)
 
   // Each pass starts from what the culprits allow, and adds the suspects until nothing is left. The
   // last one added is a culprit, and those below it are cleared.
@@ -39,6 +40,17 @@ internal fn Clash.among(kind: Kind, rules: [Rule]) -> Clash {
       not (allowed.has(value) and satisfies(value, rules[..suspects]))
     }
 
+    // If the first few rules clash by themselves, the culprits and the suspects are among them.
+    invariant if culprits.is_empty() {
+      suspects == rules.size
+    } else {
+      every count in 0..=rules.size {
+        if are_contradictory(kind, rules[..count]) {
+          suspects < count and every rule in culprits { rules[..count].has(rule) }
+        }
+      }
+    }
+
     // Each culprit has a witness, which is a value that nothing else rules out.
     invariant every at, value in witnesses {
       kind.has(value)
@@ -47,6 +59,10 @@ internal fn Clash.among(kind: Kind, rules: [Rule]) -> Clash {
     }
 
     (at, before) = last_straw(allowed, rules[..suspects])
+    prove if culprits.is_empty() {
+      every count in 0..=at { kind.is_legal(before.example(), rules[..count]) }
+    }
+
     spec witnesses = [before.example()] + witnesses
     culprits.insert(0, rules[at])
     suspects = at
@@ -95,6 +111,15 @@ pub spec fn Clash.is_fair_to(self, kind: Kind, rules: [Rule]) -> Bool {
   (every rule in @rules { rules.has(rule) })
     and are_contradictory(kind, @rules)
     and every at in 0..@rules.size { is_needed(kind, @rules, at) }
+}
+
+// If the first few rules clash by themselves, none of the later ones is blamed.
+pub spec fn Clash.is_highest_in(self, kind: Kind, rules: [Rule]) -> Bool {
+  every count in 0..=rules.size {
+    if are_contradictory(kind, rules[..count]) {
+      every rule in @rules { rules[..count].has(rule) }
+    }
+  }
 }
 
 spec fn is_needed(kind: Kind, rules: [Rule], at: Int) -> Bool {

@@ -27,6 +27,7 @@ pub fn Limits.combine(setting: Setting, rules: [Rule]) -> Limits fails Problem |
   claim succeeds == (are_accepted and not are_contradictory(setting.kind, rules))
   claim if succeeds { identical(result.setting, setting) and result.rules == rules }
   claim if fails Clash(clash) { clash.is_fair_to(setting.kind, rules) }
+  claim if fails Clash(clash) { clash.is_highest_in(setting.kind, rules) }
 
   for rule in rules { setting.kind.check_restriction(rule.restriction) }
   Limits.of_checked(setting, rules)
@@ -36,6 +37,7 @@ internal fn Limits.of_checked(setting: Setting, rules: [Rule]) -> Limits fails C
   claim fails == are_contradictory(setting.kind, rules)
   claim if succeeds { identical(result.setting, setting) and result.rules == rules }
   claim if fails clash { clash.is_fair_to(setting.kind, rules) }
+  claim if fails clash { clash.is_highest_in(setting.kind, rules) }
 
   var stages: List<Allowed> = [Allowed.everything(setting.kind)]
   for at, rule in rules {

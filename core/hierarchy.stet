@@ -1,7 +1,7 @@
 // Levels, settings, restrictions and preferences. No effective value is ever stored, so none can be
 // out of date.
 
-part preview
+part preview, proofs/hierarchy
 
 import ./clash { Clash }
 import ./combined { Limits }
@@ -138,11 +138,14 @@ pub fn Hierarchy.lift(edit self, level: Str, setting: Str, restriction: Restrict
 // The restrictions that bind a level, from the top level's down to its own.
 pub fn Hierarchy.rules(self, level: Str, setting: Str) -> List<Rule> fails Problem {
   claim succeeds == @knows(level, setting)
+  claim if succeeds { result == @entries[setting].rulebook.rules_for(@tree, level) }
   claim if succeeds {
     every rule: Rule { result.has(rule) == @binds(level, setting, rule) }
   }
 
-  @entry(level, setting).rulebook.rules_along(@tree.chain(level))
+  rulebook = @entry(level, setting).rulebook
+  proof rules_follow_path(@tree, rulebook, level)
+  rulebook.rules_along(@tree.chain(level))
 }
 
 pub fn Hierarchy.limits(self, level: Str, setting: Str) -> Limits fails Problem | Clash {
@@ -352,12 +355,4 @@ pub proof fn never_widens(org: Hierarchy, lower: Text, upper: Text, setting: Tex
   }
 
   shares_ancestors(org.tree, lower, upper)
-}
-
-proof fn closest_is_inherited(org: Hierarchy, level: Str, setting: Str) {
-  require org.entries.has(setting)
-  decreases org.tree.order(level) + 1
-  claim org.wanted_by(level, setting) == org.entries[setting].last_saved(org.tree.path(level))
-
-  if org.parent(level) is some(above) { closest_is_inherited(org, above, setting) }
 }

@@ -3,6 +3,7 @@
 import ./problem { Problem }
 import ./restriction { Restriction, Rule }
 import ./setting { Kind }
+import ./tree { Tree }
 
 // A change to one level's restrictions.
 pub type Change = add(Restriction) | lift(Restriction) | replace(from: Restriction, to: Restriction)
@@ -72,7 +73,24 @@ pub spec fn Rulebook.is_after(self, earlier: Rulebook, level: Str, change: Chang
   }
 }
 
+// The rules that a level is handed by its parent, and then its own.
+pub spec fn Rulebook.rules_for(self, tree: Tree, level: Str) -> [Rule] {
+  decreases tree.order(level) + 1
+
+  above = tree.parent(level) else return @own_rules(level)
+  @rules_for(tree, above) + @own_rules(level)
+}
+
+pub spec fn Rulebook.own_rules(self, level: Str) -> [Rule] {
+  @imposed_by(level).map(restriction => Rule { level, restriction })
+}
+
+pub spec fn Rulebook.along(self, chain: [Text]) -> [Rule] {
+  chain.flat_map(level => @own_rules(level))
+}
+
 pub fn Rulebook.rules_along(self, chain: [Text]) -> List<Rule> {
+  claim result == @along(chain)
   claim every rule: Rule { result.has(rule) == (chain.has(rule.level) and @has(rule)) }
 
   chain.flat_map(level => @imposed_by(level).map(restriction => Rule { level, restriction }))
