@@ -3,16 +3,22 @@
 
 part preview, proofs/hierarchy
 
-import ./clash { Clash }
+import ./clash { Clash, are_contradictory }
 import ./combined { Limits }
 import ./problem { Problem }
 import ./resolution { Resolution }
 import ./restriction { Restriction, Rule, Value }
 import ./rulebook { Change, Rulebook }
 import ./setting { Setting }
-import ./tree { Tree, shares_ancestors }
+import ./tree { Tree, ancestors_come_first, shares_ancestors }
 
 pub type Hierarchy { tree: Tree, entries: Map<Text, Entry> }
+  // Only a level that's in the tree has restrictions.
+  claim every _, entry in @entries {
+    every level: Text {
+      @tree.has(level) or entry.rulebook.imposed_by(level).is_empty()
+    }
+  }
   // A call that fails has changed nothing.
   claim every pub method {
     if fails { identical(self, old self) }
@@ -228,19 +234,70 @@ pub fn Hierarchy.resolve(self, level: Str, setting: Str) -> Resolution fails Pro
 // Reports each place where a setting runs out of legal values.
 pub fn Hierarchy.clashes(self) -> List<ClashReport> {
   claim every report in result { @is_fair(report.level, report.setting, report.clash) }
+  claim every report in result { @runs_out_at(report.level, report.setting) }
+  claim has_no_repeats(result)
+  claim every level: Text {
+    every setting: Text {
+      if @runs_out_at(level, setting) { is_reported(result, level, setting) }
+    }
+  }
 
   var reports = List<ClashReport>()
   for setting, entry in @entries {
-    for level in entry.rulebook.levels() {
-      rules = entry.rulebook.rules_along(@tree.chain(level))
-      _ = Limits.of_checked(entry.setting, rules) catch clash {
-        // A clash that doesn't involve this level is reported higher up.
-        if clash.levels().has(level) { reports.push(ClashReport { setting, level, clash }) }
+    invariant has_no_repeats(reports)
+    invariant every report in reports { not _rest.has(report.setting) }
+    invariant every who: Text {
+      every what: Text {
+        if @runs_out_at(who, what) and not _rest.has(what) { is_reported(reports, who, what) }
       }
+    }
+
+    spec earlier = reports
+    levels = entry.rulebook.levels()
+    for at, level in levels {
+      invariant has_no_repeats(reports)
+      invariant earlier.is_prefix_of(reports)
+      invariant every report in reports {
+        earlier.has(report) or (report.setting == setting and levels[..at].has(report.level))
+      }
+
+      invariant every who in levels[..at] {
+        if @runs_out_at(who, setting) { is_reported(reports, who, setting) }
+      }
+
+      if @clash_starting_at(level, setting) is some(clash) {
+        reports.push(ClashReport { setting, level, clash })
+      }
+    }
+
+    prove every who: Text {
+      if @runs_out_at(who, setting) { levels.has(who) }
+    } by {
+      runs_out_by_own_rule(self, who, setting)
     }
   }
 
   reports
+}
+
+fn Hierarchy.clash_starting_at(self, level: Str, setting: Str) -> Clash? {
+  proved require @entries.has(setting)
+  claim (result is not none) == @runs_out_at(level, setting)
+  claim if result is some(clash) { @is_fair(level, setting, clash) }
+
+  entry = @entries[setting]
+  rules = entry.rulebook.rules_along(@tree.chain(level))
+  proof rules_follow_path(@tree, entry.rulebook, level)
+  proof rules_decide_legality(self, level, setting)
+  _ = Limits.of_checked(entry.setting, rules) catch clash {
+    proof highest_clash_spares_heirs(self, level, setting, clash)
+
+    // A clash that doesn't involve this level is reported higher up.
+    if clash.levels().has(level) { return clash }
+    proof clash_is_inherited(self, level, setting, clash)
+  }
+
+  none
 }
 
 fn Entry.wanted_along(self, chain: [Text]) -> read Value {
@@ -281,6 +338,24 @@ pub spec fn Hierarchy.is_legal(self, level: Str, setting: Str, value: Value) -> 
   @knows(level, setting) and @entries[setting].setting.kind.has(value) and every rule: Rule {
     if @binds(level, setting, rule) { rule.restriction.permits(value) }
   }
+}
+
+pub spec fn Hierarchy.has_no_value(self, level: Str, setting: Str) -> Bool {
+  @knows(level, setting) and every value: Value { not @is_legal(level, setting, value) }
+}
+
+// Whether the level has no legal value, though its parent has one.
+pub spec fn Hierarchy.runs_out_at(self, level: Str, setting: Str) -> Bool {
+  @has_no_value(level, setting)
+    and not (@parent(level) is some(above) and @has_no_value(above, setting))
+}
+
+pub spec fn is_reported(reports: [ClashReport], level: Str, setting: Str) -> Bool {
+  any report in reports { report.level == level and report.setting == setting }
+}
+
+spec fn has_no_repeats(reports: [ClashReport]) -> Bool {
+  every at, report in reports { not is_reported(reports[..at], report.level, report.setting) }
 }
 
 pub spec fn Hierarchy.is_fair(self, level: Str, setting: Str, clash: Clash) -> Bool {
@@ -355,4 +430,17 @@ pub proof fn never_widens(org: Hierarchy, lower: Text, upper: Text, setting: Tex
   }
 
   shares_ancestors(org.tree, lower, upper)
+}
+
+pub proof fn no_clash_is_missed(org: Hierarchy, level: Text, setting: Text) {
+  decreases org.tree.order(level) + 1
+
+  // Whoever has no legal value is at or under a level that `clashes` reports.
+  claim if org.has_no_value(level, setting) {
+    any report in org.clashes() {
+      report.setting == setting and org.is_within(level, report.level)
+    }
+  }
+
+  if org.parent(level) is some(above) { no_clash_is_missed(org, above, setting) }
 }

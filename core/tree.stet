@@ -100,3 +100,10 @@ pub proof fn shares_ancestors(tree: Tree, lower: Str, upper: Str) {
 
   if tree.parent(lower) is some(above) { shares_ancestors(tree, above, upper) }
 }
+
+pub proof fn ancestors_come_first(tree: Tree, lower: Str, upper: Str) {
+  decreases tree.order(lower) + 1
+  claim if tree.is_within(lower, upper) { tree.order(upper) <= tree.order(lower) }
+
+  if tree.parent(lower) is some(above) { ancestors_come_first(tree, above, upper) }
+}

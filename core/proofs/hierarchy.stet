@@ -16,3 +16,80 @@ proof fn rules_follow_path(tree: Tree, rulebook: Rulebook, level: Str) {
 
   if tree.parent(level) is some(above) { rules_follow_path(tree, rulebook, above) }
 }
+
+proof fn rules_are_inherited(tree: Tree, rulebook: Rulebook, level: Str) {
+  decreases tree.order(level) + 1
+  claim every rule: Rule {
+    rulebook.rules_for(tree, level).has(rule)
+      == (rulebook.has(rule) and tree.is_within(level, rule.level))
+  }
+
+  if tree.parent(level) is some(above) { rules_are_inherited(tree, rulebook, above) }
+}
+
+proof fn rules_decide_legality(org: Hierarchy, level: Str, setting: Str) {
+  require org.entries.has(setting)
+
+  spec entry = org.entries[setting]
+  spec rules = entry.rulebook.rules_for(org.tree, level)
+
+  claim org.has_no_value(level, setting) == are_contradictory(entry.setting.kind, rules)
+
+  rules_are_inherited(org.tree, entry.rulebook, level)
+  if org.has_level(level) {
+    prove every value: Value {
+      org.is_legal(level, setting, value) == entry.setting.kind.is_legal(value, rules)
+    }
+  } else {
+    prove entry.setting.kind.is_legal(entry.setting.default, rules)
+  }
+}
+
+proof fn clash_is_inherited(org: Hierarchy, level: Str, setting: Str, clash: Clash) {
+  require org.is_fair(level, setting, clash), every rule in clash.rules { rule.level != level }
+  claim org.parent(level) is some(above) and org.has_no_value(above, setting)
+
+  spec entry = org.entries[setting]
+  prove not entry.setting.kind.is_legal(entry.setting.default, clash.rules)
+  if org.parent(level) is some(above) {
+    prove every rule in clash.rules { org.binds(above, setting, rule) }
+    prove every value: Value {
+      if org.is_legal(above, setting, value) { entry.setting.kind.is_legal(value, clash.rules) }
+    }
+  }
+}
+
+proof fn runs_out_by_own_rule(org: Hierarchy, level: Str, setting: Str) {
+  require org.runs_out_at(level, setting)
+  claim not org.entries[setting].rulebook.imposed_by(level).is_empty()
+
+  spec entry = org.entries[setting]
+  rules_decide_legality(org, level, setting)
+  if org.parent(level) is some(above) { rules_decide_legality(org, above, setting) }
+  prove not entry.setting.kind.is_legal(
+    entry.setting.default,
+    entry.rulebook.rules_for(org.tree, level),
+  )
+}
+
+// If a level's parent has no value either, the level isn't blamed.
+proof fn highest_clash_spares_heirs(org: Hierarchy, level: Str, setting: Str, clash: Clash) {
+  require org.entries.has(setting)
+
+  spec entry = org.entries[setting]
+  spec rules = entry.rulebook.rules_for(org.tree, level)
+
+  require clash.is_highest_in(entry.setting.kind, rules)
+
+  claim if org.parent(level) is some(above) and org.has_no_value(above, setting) {
+    every rule in clash.rules { rule.level != level }
+  }
+
+  if org.parent(level) is some(above) {
+    spec inherited = entry.rulebook.rules_for(org.tree, above)
+    rules_decide_legality(org, above, setting)
+    rules_are_inherited(org.tree, entry.rulebook, above)
+    ancestors_come_first(org.tree, above, level)
+    prove rules[..inherited.size] == inherited
+  }
+}
