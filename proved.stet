@@ -1,6 +1,6 @@
-// A law that's about more than one call. This file is only here for its proof.
+// Laws that are about more than one call. This file is only here for their proofs.
 
-import ./limits { Change, Hierarchy, Restriction, Value }
+import ./limits { Change, Clash, Hierarchy, Impact, Outcome, Restriction, Value }
 
 // A preference that was in effect is back in effect once a restriction has come and gone.
 pub fn lifting_brings_back(
@@ -21,4 +21,30 @@ pub fn lifting_brings_back(
   org.lift(level, setting, restriction) catch _ { return none }
   resolution = org.resolve(person, setting) catch _ { return none }
   resolution.value
+}
+
+// A preview names a person just when making the change alters their value, and what it shows for
+// them is what `resolve` gives before and after.
+pub fn preview_comes_true(
+  edit org: Hierarchy,
+  person: Text,
+  level: Text,
+  setting: Text,
+  change: Change,
+) -> Bool {
+  claim succeeds == ((old org).has_level(person) and (old org).accepts(level, setting, change))
+  claim if succeeds { result }
+
+  impacts = org.preview(level, setting, change)
+  before = outcome(org, person, setting)
+  org.apply(level, setting, change)
+  after = outcome(org, person, setting)
+
+  actual = Impact { level: person, before, after }
+  impacts.any(impact => impact.level == person) == (before.value() != after.value())
+    and impacts.all(impact => impact.level != person or impact == actual)
+}
+
+fn outcome(org: Hierarchy, person: Text, setting: Text) -> Outcome {
+  Outcome.resolved(org.resolve(person, setting)) catch Clash(clash) { :clash(clash) }
 }

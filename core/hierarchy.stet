@@ -94,12 +94,25 @@ pub fn Hierarchy.declare(edit self, name: Str, take setting: Setting) fails Prob
 pub fn Hierarchy.apply(edit self, level: Str, setting: Str, change: Change) fails Problem {
   claim succeeds == (old self).accepts(level, setting, change)
   claim if succeeds { @is_after(old self, level, setting, change) }
+
+  // Each level gets what `preview` works out for it.
+  claim if succeeds {
+    (old @entries)[setting].proposal(level, change) returns proposed and every who: Text {
+      @outcome(who, setting) == (old self).outcome_under(proposed, who, setting)
+    }
+  }
+
   claim every other: Text {
     if fails or other != setting { identical(@entries.get(other), (old @entries).get(other)) }
   }
 
   edit entry = @entry(level, setting)
   entry.rulebook.apply(entry.setting.kind, level, change)
+  prove every who: Text {
+    @wanted_by(who, setting) == (old self).wanted_by(who, setting)
+  } by {
+    rules_leave_wishes_alone(self, old self, who, setting)
+  }
 }
 
 pub fn Hierarchy.restrict(edit self, level: Str, setting: Str, take restriction: Restriction)
@@ -215,6 +228,9 @@ pub fn Hierarchy.resolve(self, level: Str, setting: Str) -> Resolution fails Pro
   claim if fails Clash(clash) { @is_fair(level, setting, clash) }
 
   claim if succeeds { result.wanted == @wanted_by(level, setting) }
+
+  claim if succeeds { @outcome(level, setting) == :resolved(result) }
+  claim if fails Clash(clash) { @outcome(level, setting) == :clash(clash) }
 
   // A saved preference is what's wanted, and is given whenever it's legal.
   claim if succeeds and @saved(level, setting) is some(saved) {

@@ -93,3 +93,39 @@ proof fn highest_clash_spares_heirs(org: Hierarchy, level: Str, setting: Str, cl
     prove rules[..inherited.size] == inherited
   }
 }
+
+proof fn nothing_is_added_below(tree: Tree, rulebook: Rulebook, chain: [Text], source: Int) {
+  require 0 <= source < chain.size, chain == tree.path(chain[chain.size - 1])
+  require every at in source + 1..chain.size { rulebook.imposed_by(chain[at]).is_empty() }
+  decreases chain.size
+  claim rulebook.along(chain) == rulebook.rules_for(tree, chain[source])
+
+  if source == chain.size - 1 {
+    rules_follow_path(tree, rulebook, chain[source])
+  } else {
+    nothing_is_added_below(tree, rulebook, chain[..chain.size - 1], source)
+  }
+}
+
+proof fn other_branches_keep_their_rules(
+  tree: Tree,
+  a: Rulebook,
+  b: Rulebook,
+  top: Str,
+  level: Str,
+) {
+  require every other: Text { other == top or a.imposed_by(other) == b.imposed_by(other) }
+  decreases tree.order(level) + 1
+  claim tree.is_within(level, top) or a.rules_for(tree, level) == b.rules_for(tree, level)
+
+  if tree.parent(level) is some(above) { other_branches_keep_their_rules(tree, a, b, top, above) }
+}
+
+proof fn rules_leave_wishes_alone(a: Hierarchy, b: Hierarchy, level: Str, setting: Str) {
+  require identical(a.tree, b.tree), identical(a.declared(setting), b.declared(setting))
+  require every who: Text { a.saved(who, setting) == b.saved(who, setting) }
+  decreases a.tree.order(level) + 1
+  claim a.wanted_by(level, setting) == b.wanted_by(level, setting)
+
+  if a.parent(level) is some(above) { rules_leave_wishes_alone(a, b, above, setting) }
+}
