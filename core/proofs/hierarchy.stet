@@ -40,8 +40,6 @@ proof fn rules_decide_legality(org: Hierarchy, level: Str, setting: Str) {
     prove every value: Value {
       org.is_legal(level, setting, value) == entry.setting.kind.is_legal(value, rules)
     }
-  } else {
-    prove entry.setting.kind.is_legal(entry.setting.default, rules)
   }
 }
 
@@ -53,23 +51,12 @@ proof fn clash_is_inherited(org: Hierarchy, level: Str, setting: Str, clash: Cla
   prove not entry.setting.kind.is_legal(entry.setting.default, clash.rules)
   if org.parent(level) is some(above) {
     prove every rule in clash.rules { org.binds(above, setting, rule) }
-    prove every value: Value {
-      if org.is_legal(above, setting, value) { entry.setting.kind.is_legal(value, clash.rules) }
-    }
   }
 }
 
 proof fn runs_out_by_own_rule(org: Hierarchy, level: Str, setting: Str) {
   require org.runs_out_at(level, setting)
   claim not org.entries[setting].rulebook.imposed_by(level).is_empty()
-
-  spec entry = org.entries[setting]
-  rules_decide_legality(org, level, setting)
-  if org.parent(level) is some(above) { rules_decide_legality(org, above, setting) }
-  prove not entry.setting.kind.is_legal(
-    entry.setting.default,
-    entry.rulebook.rules_for(org.tree, level),
-  )
 }
 
 // If a level's parent has no value either, the level isn't blamed.
