@@ -171,10 +171,15 @@ pub fn Hierarchy.limits(self, level: Str, setting: Str) -> Limits fails Problem 
   claim (fails Problem(_)) == not @knows(level, setting)
   claim if succeeds { identical(result.setting, @entries[setting].setting) }
   claim if succeeds {
+    result.rules == @entries[setting].rulebook.rules_for(@tree, level)
+  }
+
+  claim if succeeds {
     every value: Value { result.is_legal(value) == @is_legal(level, setting, value) }
   }
 
   claim if fails Clash(clash) { @is_fair(level, setting, clash) }
+  claim if fails Clash(clash) { @is_highest(level, setting, clash) }
 
   Limits.of_checked(@entry(level, setting).setting, @rules(level, setting))
 }
@@ -226,9 +231,12 @@ pub fn Hierarchy.resolve(self, level: Str, setting: Str) -> Resolution fails Pro
 
   claim (fails Problem(_)) == not @knows(level, setting)
   claim if fails Clash(clash) { @is_fair(level, setting, clash) }
+  claim if fails Clash(clash) { @is_highest(level, setting, clash) }
 
+  // A level with no preference of its own inherits the closest one.
   claim if succeeds { result.wanted == @wanted_by(level, setting) }
 
+  // The claims of `preview` speak of this same answer.
   claim if succeeds { @outcome(level, setting) == :resolved(result) }
   claim if fails Clash(clash) { @outcome(level, setting) == :clash(clash) }
 
@@ -250,6 +258,8 @@ pub fn Hierarchy.resolve(self, level: Str, setting: Str) -> Resolution fails Pro
 // Reports each place where a setting runs out of legal values.
 pub fn Hierarchy.clashes(self) -> List<ClashReport> {
   claim every report in result { @is_fair(report.level, report.setting, report.clash) }
+
+  // Each such place is reported once, and nothing else is.
   claim every report in result { @runs_out_at(report.level, report.setting) }
   claim has_no_repeats(result)
   claim every level: Text {
@@ -378,6 +388,11 @@ pub spec fn Hierarchy.is_fair(self, level: Str, setting: Str, clash: Clash) -> B
   @entries.get(setting) is some(entry)
     and clash.is_fair_to(entry.setting.kind, clash.rules)
     and every rule in clash.rules { @binds(level, setting, rule) }
+}
+
+pub spec fn Hierarchy.is_highest(self, level: Str, setting: Str, clash: Clash) -> Bool {
+  @entries.get(setting) is some(entry)
+    and clash.is_highest_in(entry.setting.kind, entry.rulebook.rules_for(@tree, level))
 }
 
 pub spec fn Hierarchy.accepts(self, level: Str, setting: Str, change: Change) -> Bool {
