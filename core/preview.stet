@@ -8,6 +8,8 @@ pub type Outcome = resolved(Resolution) | clash(Clash)
 pub data Impact { level: Text, before: Outcome, after: Outcome }
 
 pub fn Outcome.value(self) -> Value? {
+  claim result == value_of(self)
+
   match self {
     :resolved(resolution) => resolution.value
     :clash(_) => none
