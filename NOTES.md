@@ -24,14 +24,15 @@
 - Forcing a value overrides nothing. If a restriction above or below forbids it, that's a clash.
 - Adding a restriction that the level already has does nothing. Lifting one that it doesn't have fails.
 - Rules are taken from the top level down, and within a level in the order that they were added. A
-  replacement goes last.
+  replacement goes last, unless the level already has it.
 - An explanation names each rule that moves the value, even if a later one moves it further. Each
   move starts again from the preference, so a value is never rounded twice.
 - Where several sets of rules clash, the one whose lowest rule is highest is reported. Mending it may
   uncover another.
 - A preview leaves out a level whose value stays the same for a new reason, and one that has no value
   both before and after.
-- A list's order counts, so forcing the same members in two orders is a clash.
+- A list's order and repeats count, so forcing the same members in two orders is a clash.
+- `Limits.combine` refuses a mistake in any rule, even if the rules above it already clash.
 - A repaired list keeps the order and the repeats of what stays. Missing members go at the end, in the
   order that they were required.
 - Names are compared exactly, and a level's name is unique in its whole hierarchy. There may be

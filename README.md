@@ -95,28 +95,52 @@ cap on all of them takes a little longer.
 
 ## What's proved
 These hold for every hierarchy, and for the whole range of Int.
+
+Values
 - An effective value satisfies every restriction at its level and at each level above.
 - A lower level never widens a limit: what's legal for it is legal for every level above it.
-- A saved preference is used whenever it's legal. Otherwise no legal value suits the policy better
-  than the one that's given. For a list, that's about which members it has, and not their order.
-- Only `prefer` and `clear_preference` change a preference. One that was in effect is in effect again
-  after a restriction has been added and lifted.
-- `resolve` fails with a clash exactly when no value is legal. The rules that it blames bind that
-  level and leave no value between them, and without any one of them the rest would leave one.
+- What a level wants is its own preference, or else the closest one above it, or else the default.
+- What's wanted is used whenever it's legal. Otherwise no legal value suits the policy better than
+  the one that's given. For a list, that's about which members it has, and not their order.
 - The adjustments lead from what was wanted to the effective value. Each names a rule that binds the
   level, forbids the value before it, and permits the value after it.
-- No arithmetic overflows, and no index is out of range.
+
+Clashes
+- `resolve` fails with a clash exactly when no value is legal. The rules that it blames bind that
+  level and leave no value between them, and without any one of them the rest would leave one. No
+  other clash ends at a higher rule.
+- `clashes` reports each setting and level that has no legal value, unless its parent has none
+  either. It reports each once, and nothing else. So whoever has no value is at or under a report.
+- `Limits.combine` fails with a `Problem` exactly when a restriction is of the wrong kind or names
+  an unknown option. Otherwise it fails with a clash exactly when no value is legal.
+
+Changes
+- A preview lists each level whose value the change would alter, once, and no others. Its `before`
+  and `after` are what `resolve` gives before and after `apply`. It fails just when `apply` would.
+- `restrict`, `lift` and `apply` make the one change that they're given, and leave every other
+  restriction in force and in order. No other call adds or removes one. `restrict` never makes a
+  value legal, and `lift` never makes one illegal.
+- Only `prefer` and `clear_preference` change a preference. One that was in effect is in effect
+  again after a restriction has been added and lifted.
+- Levels and settings are stored as they're given, and no later call moves, alters or loses one.
+- A call that changes a Hierarchy succeeds exactly when its names, its value or its restrictions are
+  valid. One that fails has changed nothing.
+
+No arithmetic overflows, and no index is out of range.
+
+The proofs stop in two places. They take what each restriction means (`Restriction.permits`) as
+their definition. And they're about calls that return, so they say nothing of time or memory.
 
 ## What's only tested
-These are compared with a slow model over generated histories, or tested by examples.
-- A preview lists just the levels whose value would change, with the right outcomes.
-- `clashes` misses none and repeats none. That each is real is proved.
-- Which preference a level inherits, the order of a repaired list, the values partway through an
-  explanation, and which clash is blamed when there are several.
-- That settings are declared as they're given, and that valid levels, restrictions and preferences
-  are accepted.
-- What each restriction means (`Restriction.permits`), which the proofs take as their definition,
-  and the wording of the messages.
+These are tested by examples, and most are also compared with a slow model over generated histories.
+A history has several settings, gains levels and settings as it goes, and includes calls that fail.
+- What each restriction means.
+- The order and the repeats of a repaired list.
+- The values partway through an explanation, and the order of its rules.
+- Which clash is blamed when several end at the same rule, the order of its rules, and that
+  `clashes` blames the same rules as `resolve`.
+- The order of a preview, and of the numbers or choices in `allowed()`.
+- Which `Problem` a mistake fails with, and the wording of the messages.
 
 Two things are checked at run time, and panic if a caller gets them wrong: a step's size is at least
 1, and a list's policy is `:nearest` or `:reset`. For input from outside, use `StepSize.of(n)` and
