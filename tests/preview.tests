@@ -1,3 +1,4 @@
+import limits { Change, Setting }
 import ./acme { acme }
 
 test "a preview lists just those whose value would change, and changes nothing" {
@@ -33,6 +34,16 @@ test "loosening and lifting can be previewed too" {
   expect org.preview("acme", "timeout", :replace(:at_most(60), :at_most(80)))
       .map(impact => "{impact}")
     == ["cy: no value -> 70 (30 became 70 because cy requires at least 70)"]
+}
+
+test "replacing a restriction with itself affects nobody" {
+  var org = acme()
+  org.declare("plugins", Setting.list([], :nearest))
+  for plugin in ["audit", "vpn"] { org.restrict("acme", "plugins", :require_members([plugin])) }
+  unedited = Change.replace(:require_members(["audit"]), :require_members(["audit"]))
+  expect org.preview("acme", "plugins", unedited) == []
+  org.apply("acme", "plugins", unedited)
+  expect org.resolve("ann", "plugins").value == :list(["audit", "vpn"])
 }
 
 test "a change that would be refused can't be previewed" {
