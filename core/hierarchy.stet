@@ -102,6 +102,11 @@ pub fn Hierarchy.apply(edit self, level: Str, setting: Str, change: Change) fail
     }
   }
 
+  // A change that leaves the same restrictions in force alters nobody's value or explanation.
+  claim if (every rule: Rule { @imposes(setting, rule) == (old self).imposes(setting, rule) }) {
+    every who: Text { @outcome(who, setting) == (old self).outcome(who, setting) }
+  }
+
   claim every other: Text {
     if fails or other != setting { identical(@entries.get(other), (old @entries).get(other)) }
   }
@@ -112,6 +117,15 @@ pub fn Hierarchy.apply(edit self, level: Str, setting: Str, change: Change) fail
     @wanted_by(who, setting) == (old self).wanted_by(who, setting)
   } by {
     rules_leave_wishes_alone(self, old self, who, setting)
+  }
+
+  spec (earlier, later) = ((old @entries)[setting].rulebook, @entries[setting].rulebook)
+  prove every who: Text {
+    if later.imposed_by(level) == earlier.imposed_by(level) {
+      later.rules_for(@tree, who) == earlier.rules_for(@tree, who)
+    }
+  } by {
+    other_branches_keep_their_rules(@tree, later, earlier, level, who)
   }
 }
 

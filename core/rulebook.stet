@@ -105,6 +105,11 @@ pub fn Rulebook.apply(edit self, kind: Kind, level: Str, change: Change) fails P
     }
   }
 
+  // Restrictions are only reordered when one comes or goes.
+  claim if (every rule: Rule { @has(rule) == (old self).has(rule) }) {
+    @imposed_by(level) == (old self).imposed_by(level)
+  }
+
   if change.added() is some(added) { kind.check_restriction(added) }
   var own = copy @imposed_by(level)
   if change.lifted() is some(lifted) {

@@ -104,6 +104,8 @@ proof fn other_branches_keep_their_rules(
   require every other: Text { other == top or a.imposed_by(other) == b.imposed_by(other) }
   decreases tree.order(level) + 1
   claim tree.is_within(level, top) or a.rules_for(tree, level) == b.rules_for(tree, level)
+  claim a.imposed_by(top) != b.imposed_by(top)
+    or a.rules_for(tree, level) == b.rules_for(tree, level)
 
   if tree.parent(level) is some(above) { other_branches_keep_their_rules(tree, a, b, top, above) }
 }
