@@ -24,7 +24,8 @@
 - Forcing a value overrides nothing. If a restriction above or below forbids it, that's a clash.
 - Adding a restriction that the level already has does nothing. Lifting one that it doesn't have fails.
 - Rules are taken from the top level down, and within a level in the order that they were added. A
-  replacement goes last, unless the level already has it.
+  replacement goes last, unless the level already has it, so replacing a restriction with itself
+  does nothing.
 - An explanation names each rule that moves the value, even if a later one moves it further. Each
   move starts again from the preference, so a value is never rounded twice.
 - Where several sets of rules clash, the one whose lowest rule is highest is reported. Mending it may

@@ -37,6 +37,7 @@ pub spec fn Change.applied_to(self, own: [Restriction]) -> [Restriction] {
   match self {
     :add(added) => including(own, added)
     :lift(lifted) => own.filter(restriction => restriction != lifted)
+    :replace(from, to) if from == to => own
     :replace(from, to) => including(own.filter(restriction => restriction != from), to)
   }
 }
@@ -115,9 +116,17 @@ pub fn Rulebook.apply(edit self, kind: Kind, level: Str, change: Change) fails P
   if change.lifted() is some(lifted) {
     // Otherwise a caller who named the wrong level would think that the limit was gone.
     if not own.has(lifted) { fail :unknown_rule(Rule { level, restriction: lifted }) }
+
+    // Moving it to the end would reorder the members that it adds to people's lists.
+    if change.added() == lifted { return }
     own.retain(restriction => restriction != lifted)
   }
 
   if change.added() is some(added) { own.push_unique(added) }
   @by_level[level] = own
+  prove if change.lifted() is some(restriction) {
+    (old self).has(Rule { level, restriction }) and not @has(Rule { level, restriction })
+  }
+
+  prove if change.added() is some(restriction) { @has(Rule { level, restriction }) }
 }

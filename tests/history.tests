@@ -18,7 +18,7 @@ type Route = apply | shorthand
 type Action =
   | restrict(RestrictionSeed, Route)
   | lift(rule: Pick, Route)
-  | replace(rule: Pick, RestrictionSeed)
+  | replace(rule: Pick, RestrictionSeed?)  // With no seed, the rule replaces itself.
   | prefer(ValueSeed)
   | clear
   | add_level(Letter, is_at_top: Bool)
@@ -50,8 +50,8 @@ fn Book.resolve(self, level: Str) -> Resolution? {
   @world.resolve(@rules_for(level), wanted)
 }
 
-fn Book.remove_rule(edit self, pick: Pick) -> Rule? {
-  if @rules.is_empty() { none } else { @rules.remove(pick % @rules.size) }
+fn Book.pick_rule(self, pick: Pick) -> Rule? {
+  if @rules.is_empty() { none } else { @rules[pick % @rules.size] }
 }
 
 // The real hierarchy, beside its model.
@@ -94,12 +94,14 @@ fn Run.take_step(edit self, step: Step) {
       book.rules.push_unique(Rule { level, restriction })
       change_as_previewed(edit @org, @levels, level, book.name, :add(restriction), route)
     }
-    :lift(pick, route) => if book.remove_rule(pick) is some(rule) {
+    :lift(pick, route) => if book.pick_rule(pick) is some(rule) {
+      book.rules.retain(other => other != rule)
       change_as_previewed(edit @org, @levels, rule.level, book.name, :lift(rule.restriction), route)
     }
-    :replace(pick, seed) => if book.remove_rule(pick) is some(rule) {
-      restriction = book.world.restriction(seed)
+    :replace(pick, seed) => if book.pick_rule(pick) is some(rule) {
+      restriction = seed.map(other => book.world.restriction(other)) else rule.restriction
       book.rules.push_unique(Rule { level: rule.level, restriction })
+      if restriction != rule.restriction { book.rules.retain(other => other != rule) }
       change = Change.replace(rule.restriction, restriction)
       change_as_previewed(edit @org, @levels, rule.level, book.name, change, :apply)
     }
