@@ -1,6 +1,6 @@
 // Long lists, at sizes where work that grows faster than the input goes over a test's limits.
 
-import limits { Limits, Rule, Setting }
+import limits { Limits, Restriction, Rule, Setting, Value }
 
 fn names(count: Size) -> List<Text> { List.filled_by(count, at => "item {at}") }
 
@@ -12,4 +12,27 @@ test "a long forced list is checked against a long pool below it" {
   ]
 
   expect Limits.combine(Setting.list([], :nearest), rules).resolve(:list([])).value == :list(items)
+}
+
+// A setting, a value, and every form of restriction that can hold a list, each permitting the
+// value.
+fn long_restrictions(kind: Str, size: Size) -> (Setting, Value, List<Restriction>) {
+  items = names(size)
+  last = items[size - 1]
+  match kind {
+    "number" =>
+      (Setting.number(0, :up), :number(size - 1), [:only_numbers(List.filled_by(size, at => at))])
+    "choice" => (Setting.choice(items, last, :up), :choice(last), [:only_choices(items)])
+    else =>
+      (Setting.list([], :nearest), :list(items), [:only_members(items), :require_members(items)])
+  }
+}
+
+test "no two long restrictions take quadratic time, in either order" {
+  (setting, value, listed) = long_restrictions(each("number", "choice", "list"), 200_000)
+  restrictions = listed + [Restriction.force(value)]
+  (upper, lower) = (each(0..restrictions.size), each(0..restrictions.size))
+  rules = [upper, lower].map(at => Rule { level: "acme", restriction: restrictions[at] })
+  expect Limits.combine(setting, rules).resolve(value).value == value
+  expect restrictions[upper].permits(value)
 }
