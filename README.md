@@ -128,7 +128,7 @@ Changes
 
 No arithmetic overflows, and no index is out of range.
 
-The proofs stop in two places. They take what each restriction means (`Restriction.permits`) as
+The proofs stop in two places. They take what each restriction means (`Restriction.has`) as
 their definition. And they're about calls that return, so they say nothing of time or memory.
 
 ## What's only tested

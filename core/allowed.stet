@@ -51,7 +51,7 @@ pub fn Allowed.permits(self, value: Value) -> Bool {
 // Keeps the values that the restriction permits, and returns none if that leaves nothing.
 internal fn Allowed.narrowed(self, restriction: Restriction) -> Allowed? {
   claim every value: Value {
-    (result is some(left) and left.has(value)) == (@has(value) and restriction.permits(value))
+    (result is some(left) and left.has(value)) == (@has(value) and restriction.has(value))
   }
 
   match (self, restriction) {

@@ -85,7 +85,7 @@ fn last_straw(start: Allowed, rules: [Rule]) -> (Size, Allowed) {
   }
 
   claim every value: Value {
-    not (result.1.has(value) and rules[result.0].restriction.permits(value))
+    not (result.1.has(value) and rules[result.0].restriction.has(value))
   }
 
   var left = copy start
@@ -127,5 +127,5 @@ spec fn is_needed(kind: Kind, rules: [Rule], at: Int) -> Bool {
 }
 
 spec fn satisfies_all_but(value: Value, rules: [Rule], skipped: Int) -> Bool {
-  every at, rule in rules { at == skipped or rule.restriction.permits(value) }
+  every at, rule in rules { at == skipped or rule.restriction.has(value) }
 }

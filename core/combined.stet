@@ -83,7 +83,7 @@ pub fn Limits.resolve(self, wanted: Value) -> Resolution fails Problem {
 
     left = @stages[at + 1]
     prove every value: Value {
-      left.has(value) == (@stages[at].has(value) and rule.restriction.permits(value))
+      left.has(value) == (@stages[at].has(value) and rule.restriction.has(value))
     }
 
     if left.permits(resolution.value) { continue }

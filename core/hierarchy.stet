@@ -376,7 +376,7 @@ pub spec fn Hierarchy.binds(self, level: Str, setting: Str, rule: Rule) -> Bool 
 
 pub spec fn Hierarchy.is_legal(self, level: Str, setting: Str, value: Value) -> Bool {
   @knows(level, setting) and @entries[setting].setting.kind.has(value) and every rule: Rule {
-    if @binds(level, setting, rule) { rule.restriction.permits(value) }
+    if @binds(level, setting, rule) { rule.restriction.has(value) }
   }
 }
 

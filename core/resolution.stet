@@ -39,8 +39,8 @@ pub spec fn Resolution.is_explained_by(self, rules: [Rule]) -> Bool {
   @value == @value_after(@adjustments.size) and every at, adjustment in @adjustments {
     adjustment.from == @value_after(at)
       and rules.has(adjustment.rule)
-      and not adjustment.rule.restriction.permits(adjustment.from)
-      and adjustment.rule.restriction.permits(adjustment.to)
+      and not adjustment.rule.restriction.has(adjustment.from)
+      and adjustment.rule.restriction.has(adjustment.to)
   }
 }
 

@@ -1,5 +1,5 @@
 // Values, and what each kind of restriction means. The claims in the other modules all rest on
-// `Restriction.permits`.
+// `Restriction.has`.
 
 // Two lists are the same value only if they have the same members in the same order.
 pub type Value = number(Int) | choice(Text) | list(List<Text>)
@@ -20,11 +20,11 @@ pub type Restriction =
 pub data Rule { level: Text, restriction: Restriction }
 
 // Whether a value satisfies this restriction. A value of another kind never does.
-pub fn Restriction.permits(self, value: Value) -> Bool {
+pub spec fn Restriction.has(self, value: Value) -> Bool {
   match self {
     :at_least(low) => value is :number(n) and n >= low
     :at_most(high) => value is :number(n) and n <= high
-    :step(size, origin) => value is :number(n) and (i128(n) - origin) % size == 0
+    :step(size, origin) => value is :number(n) and (n - origin) % size == 0
     :only_numbers(numbers) => value is :number(n) and numbers.has(n)
     :only_choices(choices) => value is :choice(choice) and choices.has(choice)
     :only_members(pool) => value is :list(members) and members.all(member => pool.has(member))
@@ -33,8 +33,30 @@ pub fn Restriction.permits(self, value: Value) -> Bool {
   }
 }
 
+// Whether a value satisfies this restriction. It takes linear time, however long the lists are.
+pub fn Restriction.permits(self, value: Value) -> Bool {
+  claim result == @has(value)
+
+  match (self, value) {
+    (:at_least(low), :number(n)) => n >= low
+    (:at_most(high), :number(n)) => n <= high
+    (:step(size, origin), :number(n)) => (i128(n) - origin) % size == 0
+    (:only_numbers(numbers), :number(n)) => numbers.has(n)
+    (:only_choices(choices), :choice(choice)) => choices.has(choice)
+    (:only_members(pool), :list(members)) => has_all(pool, members)
+    (:require_members(needed), :list(members)) => has_all(members, needed)
+    (:force(forced), _) => value == forced
+    else => false
+  }
+}
+
+fn has_all(items: [Text], sought: [Text]) -> Bool {
+  lookup = Set.of(items)
+  sought.all(one => lookup.has(one))
+}
+
 pub spec fn satisfies(value: Value, rules: [Rule]) -> Bool {
-  every rule in rules { rule.restriction.permits(value) }
+  every rule in rules { rule.restriction.has(value) }
 }
 
 Value is Shown {
