@@ -1,6 +1,7 @@
 // Long lists, at sizes where work that grows faster than the input goes over a test's limits.
 
 import limits { Limits, Restriction, Rule, Setting, Value }
+import tasks
 
 fn names(count: Size) -> List<Text> { List.filled_by(count, at => "item {at}") }
 
@@ -35,4 +36,19 @@ test "no two long restrictions take quadratic time, in either order" {
   rules = [upper, lower].map(at => Rule { level: "acme", restriction: restrictions[at] })
   expect Limits.combine(setting, rules).resolve(value).value == value
   expect restrictions[upper].permits(value)
+}
+
+// This is many times what the inputs below take up, and far less than a copy for each rule would.
+const tight = tasks.Limits { memory: 32 << 20 }
+
+test "members that are required one at a time don't each cost a copy of the pool" {
+  pool = names(10_000)
+  required = pool[..300]
+  rules = [Rule { level: "acme", restriction: :only_members(pool) }]
+    + required.map(member => Rule { level: "sales", restriction: :require_members([member]) })
+  setting = Setting.list(required, :nearest)
+  expect tasks.isolated(
+    limits: tight,
+    () => Limits.combine(setting, rules).permits(setting.default),
+  )
 }
