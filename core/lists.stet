@@ -1,7 +1,8 @@
 // The lists that are left when some members are required and others are ruled out.
 
 // The lists that have every required member, and none from outside the pool, if there's a pool.
-pub type Lists { pub readonly required: Set<Text>, pub readonly pool: Set<Text>? }
+// The pool is shared, since it may be long, and Limits keeps one of these for every rule.
+pub type Lists { pub readonly required: Set<Text>, pub readonly pool: Frozen<Set<Text>>? }
   // There's always at least one such list.
   claim every member in @required { admits(@pool, member) }
 
@@ -38,7 +39,7 @@ internal fn Lists.limited_to(self, offered: [Text]) -> Lists? {
 
   pool = Set.of(offered.filter(member => admits(@pool, member)))
   if not pool.has_all(@required) { return none }
-  Lists { required: copy @required, pool }
+  Lists { required: copy @required, pool: Frozen.of(pool) }
 }
 
 // Drops the members that are ruled out, and adds the missing required ones at the end.
@@ -64,4 +65,4 @@ pub spec fn holds(lists: Lists?, members: [Text]) -> Bool {
   lists is some(found) and found.has(members)
 }
 
-fn admits(pool: Set<Text>?, member: Str) -> Bool { pool?.has(member) else true }
+fn admits(pool: Frozen<Set<Text>>?, member: Str) -> Bool { pool?.has(member) else true }
