@@ -1,6 +1,6 @@
 // Long lists, at sizes where work that grows faster than the input goes over a test's limits.
 
-import limits { Limits, Restriction, Rule, Setting, Value }
+import limits { Change, Hierarchy, Limits, Restriction, Rule, Setting, Value }
 import tasks
 
 fn names(count: Size) -> List<Text> { List.filled_by(count, at => "item {at}") }
@@ -38,7 +38,8 @@ test "no two long restrictions take quadratic time, in either order" {
   expect restrictions[upper].permits(value)
 }
 
-// This is many times what the inputs below take up, and far less than a copy for each rule would.
+// This is many times what the inputs below take up, and far less than a copy for each rule or
+// person would.
 const tight = tasks.Limits { memory: 32 << 20 }
 
 test "members that are required one at a time don't each cost a copy of the pool" {
@@ -51,4 +52,21 @@ test "members that are required one at a time don't each cost a copy of the pool
     limits: tight,
     () => Limits.combine(setting, rules).permits(setting.default),
   )
+}
+
+// The people are all in sales, and none has a preference or a restriction.
+fn large_org(setting: Setting) -> Hierarchy {
+  var org = Hierarchy.new()
+  org.declare("setting", setting)
+  org.add_level("acme", under: none)
+  org.add_level("sales", under: "acme")
+  for person in names(2_000) { org.add_level(person, under: "sales") }
+  org
+}
+
+test "a preview doesn't hold a copy of the proposed choices for each person" {
+  zones = names(2_000)
+  org = large_org(Setting.choice(zones, zones[0], :nearest))
+  change = Change.add(:only_choices(zones[1..]))
+  expect tasks.isolated(limits: tight, () => org.preview("sales", "setting", change).size) == 2_001
 }
