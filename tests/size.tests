@@ -70,3 +70,22 @@ test "a preview doesn't hold a copy of the proposed choices for each person" {
   change = Change.add(:only_choices(zones[1..]))
   expect tasks.isolated(limits: tight, () => org.preview("sales", "setting", change).size) == 2_001
 }
+
+test "a preview shares whichever long restriction it blames, before or after the change" {
+  pool = names(2_000)
+  cases: List<(Setting, Restriction, Value)> = [
+    (Setting.number(-1, :up), :only_numbers(List.filled_by(8_000, at => at)), :number(-1)),
+    (Setting.choice(pool, pool[0], :up), :only_choices(pool[1..]), :choice(pool[0])),
+    (Setting.list(["other"], :nearest), :only_members(pool), :list(["other"])),
+  ]
+
+  (setting, long, forbidden) = cases[each(0..3)]
+  var org = large_org(setting)
+  is_clash = each(false, true)
+  if is_clash { org.restrict("sales", "setting", :force(forbidden)) }
+
+  is_lifted = each(false, true)
+  if is_lifted { org.restrict("acme", "setting", long) }
+  change = if is_lifted { Change.lift(long) } else { Change.add(long) }
+  expect tasks.isolated(limits: tight, () => org.preview("acme", "setting", change).size) == 2_002
+}
