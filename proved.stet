@@ -46,5 +46,5 @@ pub fn preview_comes_true(
 }
 
 fn outcome(org: Hierarchy, person: Text, setting: Text) -> Outcome {
-  Outcome.resolved(org.resolve(person, setting)) catch Clash(clash) { :clash(clash) }
+  Outcome.resolved(org.resolve(person, setting)) catch Clash(clash) { :clash(Frozen.of(clash)) }
 }

@@ -14,7 +14,9 @@ pub type Limits {
   pub readonly setting: Setting,
   pub readonly rules: List<Rule>,
   stages: List<Allowed>,
-} where stages.size == rules.size + 1
+  shared_rules: List<Frozen<Rule>>,  // What the adjustments refer to.
+} where stages.size == rules.size + 1 and shared_rules.size == rules.size
+  claim every at, rule in @shared_rules { rule.value == @rules[at] }
   claim are_stages_of(@stages, @setting, @rules)
 
 // Combines rules that are listed from the highest level down. Their order decides how things are
@@ -48,7 +50,7 @@ internal fn Limits.of_checked(setting: Setting, rules: [Rule]) -> Limits fails C
   }
 
   prove setting.kind.is_legal(stages[rules.size].example(), rules)
-  Limits { setting, rules, stages }
+  Limits { setting, rules, stages, shared_rules: rules.map(rule => Frozen.of(rule)) }
 }
 
 // The legal values, as a form would need them to offer a slider or a menu.
@@ -73,7 +75,7 @@ pub fn Limits.resolve(self, wanted: Value) -> Resolution fails Problem {
 
   @setting.kind.check_value(wanted)
   var resolution = Resolution { wanted, value: wanted, adjustments: [] }
-  for at, rule in @rules {
+  for at, rule in @shared_rules {
     invariant resolution.wanted == wanted and @stages[at].has(resolution.value)
     invariant resolution.is_explained_by(@rules)
     invariant if @stages[at].has(wanted) { resolution.adjustments.is_empty() }

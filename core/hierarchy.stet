@@ -252,7 +252,7 @@ pub fn Hierarchy.resolve(self, level: Str, setting: Str) -> Resolution fails Pro
 
   // The claims of `preview` speak of this same answer.
   claim if succeeds { @outcome(level, setting) == :resolved(result) }
-  claim if fails Clash(clash) { @outcome(level, setting) == :clash(clash) }
+  claim if fails Clash(clash) { @outcome(level, setting) == :clash(Frozen.of(clash)) }
 
   // A saved preference is what's wanted, and is given whenever it's legal.
   claim if succeeds and @saved(level, setting) is some(saved) {

@@ -2,7 +2,8 @@
 
 part of hierarchy
 
-pub type Outcome = resolved(Resolution) | clash(Clash)
+// A clash is shared, since its rules may hold long lists, and it may reach everyone.
+pub type Outcome = resolved(Resolution) | clash(Frozen<Clash>)
 
 // A level whose effective value would change, be lost to a clash, or come back from one.
 pub data Impact { level: Text, before: Outcome, after: Outcome }
@@ -103,7 +104,7 @@ type Survey {
     combined.is_from(@setting, @rulebook.rules_for(@tree, level))
   }
 
-type Combined = limits(Limits) | clash(Clash)
+type Combined = limits(Limits) | clash(Frozen<Clash>)
 
 fn Survey.outcome(edit self, chain: [Text], wanted: Value) -> Outcome fails Problem {
   proved require not chain.is_empty() and chain == @tree.path(chain[chain.size - 1])
@@ -130,7 +131,7 @@ fn Survey.combine(self, chain: [Text]) -> Combined {
 }
 
 fn Combined.of(setting: Setting, rules: [Rule]) -> Combined {
-  Combined.limits(Limits.of_checked(setting, rules)) catch clash { :clash(clash) }
+  Combined.limits(Limits.of_checked(setting, rules)) catch clash { :clash(Frozen.of(clash)) }
 }
 
 fn Combined.outcome(self, wanted: Value) -> Outcome fails Problem {

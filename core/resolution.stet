@@ -4,7 +4,8 @@ import ./restriction { Rule, Value }
 import ./setting { Setting }
 
 // The rule didn't permit `from`, and `to` is what the policy chose under it and the rules above it.
-pub data Adjustment { rule: Rule, from: Value, to: Value }
+// The rule is shared, since it may hold a long list, and a preview may blame it for everyone.
+pub data Adjustment { rule: Frozen<Rule>, from: Value, to: Value }
 
 // The adjustments lead from what was wanted to the effective value, from the highest level down.
 pub data Resolution { wanted: Value, value: Value, adjustments: List<Adjustment> }
@@ -38,7 +39,7 @@ pub spec fn Resolution.follows_policy(self, setting: Setting, rules: [Rule]) -> 
 pub spec fn Resolution.is_explained_by(self, rules: [Rule]) -> Bool {
   @value == @value_after(@adjustments.size) and every at, adjustment in @adjustments {
     adjustment.from == @value_after(at)
-      and rules.has(adjustment.rule)
+      and rules.has(adjustment.rule.value)
       and not adjustment.rule.restriction.has(adjustment.from)
       and adjustment.rule.restriction.has(adjustment.to)
   }

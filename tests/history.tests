@@ -189,7 +189,7 @@ fn expect_refused(edit org: Hierarchy, level: Str, setting: Str, change: Change,
 }
 
 fn outcome(org: Hierarchy, level: Str, setting: Str) -> Outcome {
-  Outcome.resolved(org.resolve(level, setting)) catch Clash(clash) { :clash(clash) }
+  Outcome.resolved(org.resolve(level, setting)) catch Clash(clash) { :clash(Frozen.of(clash)) }
 }
 
 fn make_change(edit org: Hierarchy, level: Str, setting: Str, change: Change, route: Route) {
@@ -232,7 +232,7 @@ fn Run.expect_agreement(self) {
           book.world.expect_fair_blame(clash.rules, book.rules_for(level))
           starts_here = book.resolve(level[..level.size - 1]) is not none
           if starts_here {
-            expected.push(ClashReport { setting: book.name, level, clash })
+            expected.push(ClashReport { setting: book.name, level, clash: clash.value })
           }
         }
       }

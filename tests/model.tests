@@ -120,7 +120,10 @@ pub fn World.resolve(self, rules: [Rule], wanted: Value) -> Resolution? {
   var value = copy wanted, adjustments = List<Adjustment>()
   for at, rule in rules {
     to = try @effective_value(rules[..=at], wanted)
-    if to != value { adjustments.push(Adjustment { rule, from: value, to }) }
+    if to != value {
+      adjustments.push(Adjustment { rule: Frozen.of(rule), from: value, to })
+    }
+
     value = to
   }
 
