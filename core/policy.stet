@@ -20,7 +20,7 @@ pub spec fn Policy.prefers(self, target: Int, chosen: Int, other: Int) -> Bool {
   }
 }
 
-pub fn Policy.best(self, target: Int, candidates: [Int]) -> Int {
+internal fn Policy.best(self, target: Int, candidates: [Int]) -> Int {
   require not candidates.is_empty()
   claim candidates.has(result)
   claim every other in candidates { @prefers(target, result, other) }
