@@ -15,7 +15,7 @@
 4. No restriction changes my saved preference, so lifting the restriction brings it back.
 5. A clash is reported exactly when no legal value is left, and it names only the levels and
    restrictions that take part in it.
-6. Every adjustment names a level whose restriction really ruled out the value before it, and the
+6. Every adjustment names the highest restriction that ruled out the value before it, and the
    adjustments lead from my preference to my effective value.
 7. A preview changes nothing, and lists exactly those whose value the change would alter.
 

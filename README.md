@@ -103,7 +103,8 @@ Values
 - What's wanted is used whenever it's legal. Otherwise no legal value suits the policy better than
   the one that's given. For a list, that's about which members it has, and not their order.
 - The adjustments lead from what was wanted to the effective value. Each names a rule that binds the
-  level, forbids the value before it, and permits the value after it.
+  level, and is the highest one that forbids the value before it. The value after it is what the
+  policy chooses under that rule and those above it.
 
 Clashes
 - `resolve` fails with a clash exactly when no value is legal. The rules that it blames bind that
@@ -136,7 +137,6 @@ These are tested by examples, and most are also compared with a slow model over 
 A history has several settings, gains levels and settings as it goes, and includes calls that fail.
 - What each restriction means.
 - The order and the repeats of a repaired list.
-- The values partway through an explanation, and the order of its rules.
 - Which clash is blamed when several end at the same rule, the order of its rules, and that
   `clashes` blames the same rules as `resolve`.
 - The order of a preview, and of the numbers or choices in `allowed()`.

@@ -40,6 +40,9 @@ pub fn preview_comes_true(
   org.apply(level, setting, change)
   after = outcome(org, person, setting)
 
+  // Stating these first keeps the proof quick.
+  prove (old org).outcome(person, setting) == before and org.outcome(person, setting) == after
+
   actual = Impact { level: person, before, after }
   impacts.any(impact => impact.level == person) == (before.value() != after.value())
     and impacts.all(impact => impact.level != person or impact == actual)

@@ -78,6 +78,7 @@ pub fn Limits.resolve(self, wanted: Value) -> Resolution fails Problem {
   for at, rule in @shared_rules {
     invariant resolution.wanted == wanted and @stages[at].has(resolution.value)
     invariant resolution.is_explained_by(@rules)
+    invariant resolution.blames_fairly(@setting, @rules)
     invariant if @stages[at].has(wanted) { resolution.adjustments.is_empty() }
     invariant resolution.adjustments.is_empty() or every other: Value {
       if @stages[at].has(other) { @setting.prefers(wanted, resolution.value, other) }
@@ -92,7 +93,9 @@ pub fn Limits.resolve(self, wanted: Value) -> Resolution fails Problem {
 
     // This starts again from the preference, since rounding an adjusted value would let it drift.
     to = replacement(@setting, left, wanted)
-    resolution.adjustments.push(Adjustment { rule, from: resolution.value, to })
+    adjustment = Adjustment { rule, from: resolution.value, to }
+    prove adjustment.is_made_at(at, @setting, @rules, wanted)
+    resolution.adjustments.push(adjustment)
     resolution.value = to
   }
 

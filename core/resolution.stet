@@ -25,6 +25,7 @@ pub spec fn Resolution.is_right_for(self, setting: Setting, rules: [Rule]) -> Bo
   setting.kind.is_legal(@value, rules)
     and @follows_policy(setting, rules)
     and @is_explained_by(rules)
+    and @blames_fairly(setting, rules)
 }
 
 // A legal preference is left alone. In place of any other, no legal value would be better.
@@ -43,6 +44,31 @@ pub spec fn Resolution.is_explained_by(self, rules: [Rule]) -> Bool {
       and not adjustment.rule.restriction.has(adjustment.from)
       and adjustment.rule.restriction.has(adjustment.to)
   }
+}
+
+// No rule is blamed for a move that a higher one required, or that only a lower one did.
+pub spec fn Resolution.blames_fairly(self, setting: Setting, rules: [Rule]) -> Bool {
+  every adjustment in @adjustments {
+    any at in 0..rules.size { adjustment.is_made_at(at, setting, rules, @wanted) }
+  }
+}
+
+// Whether the rules above this position permitted `from`, and `to` is the policy's choice under
+// those rules and this one.
+pub spec fn Adjustment.is_made_at(
+  self,
+  at: Int,
+  setting: Setting,
+  rules: [Rule],
+  wanted: Value,
+) -> Bool {
+  0 <= at < rules.size
+    and rules[at] == @rule.value
+    and setting.kind.is_legal(@from, rules[..at])
+    and setting.kind.is_legal(@to, rules[..at + 1])
+    and every other: Value {
+      if setting.kind.is_legal(other, rules[..at + 1]) { setting.prefers(wanted, @to, other) }
+    }
 }
 
 spec fn Resolution.value_after(self, count: Int) -> Value {
