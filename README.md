@@ -111,7 +111,8 @@ Clashes
   level and leave no value between them, and without any one of them the rest would leave one. No
   other clash ends at a higher rule.
 - `clashes` reports each setting and level that has no legal value, unless its parent has none
-  either. It reports each once, and nothing else. So whoever has no value is at or under a report.
+  either. It reports each once, with the clash that `resolve` gives, and nothing else. So whoever
+  has no value is at or under a report.
 - `Limits.combine` fails with a `Problem` exactly when a restriction is of the wrong kind or names
   an unknown option. Otherwise it fails with a clash exactly when no value is legal.
 
@@ -137,8 +138,7 @@ These are tested by examples, and most are also compared with a slow model over 
 A history has several settings, gains levels and settings as it goes, and includes calls that fail.
 - What each restriction means.
 - The order and the repeats of a repaired list.
-- Which clash is blamed when several end at the same rule, the order of its rules, and that
-  `clashes` blames the same rules as `resolve`.
+- Which clash is blamed when several end at the same rule, and the order of its rules.
 - The order of a preview, and of the numbers or choices in `allowed()`.
 - Which `Problem` a mistake fails with, and the wording of the messages.
 

@@ -252,7 +252,7 @@ pub fn Hierarchy.resolve(self, level: Str, setting: Str) -> Resolution fails Pro
 
   // The claims of `preview` speak of this same answer.
   claim if succeeds { @outcome(level, setting) == :resolved(result) }
-  claim if fails Clash(clash) { @outcome(level, setting) == :clash(Frozen.of(clash)) }
+  claim if fails Clash(clash) { @clashes_with(level, setting, clash) }
 
   // A saved preference is what's wanted, and is given whenever it's legal.
   claim if succeeds and @saved(level, setting) is some(saved) {
@@ -272,6 +272,9 @@ pub fn Hierarchy.resolve(self, level: Str, setting: Str) -> Resolution fails Pro
 // Reports each place where a setting runs out of legal values.
 pub fn Hierarchy.clashes(self) -> List<ClashReport> {
   claim every report in result { @is_fair(report.level, report.setting, report.clash) }
+
+  // It blames the same rules as `resolve` does.
+  claim every report in result { @clashes_with(report.level, report.setting, report.clash) }
 
   // Each such place is reported once, and nothing else is.
   claim every report in result { @runs_out_at(report.level, report.setting) }
@@ -324,12 +327,14 @@ fn Hierarchy.clash_starting_at(self, level: Str, setting: Str) -> Clash? {
   proved require @entries.has(setting)
   claim (result is not none) == @runs_out_at(level, setting)
   claim if result is some(clash) { @is_fair(level, setting, clash) }
+  claim if result is some(clash) { @clashes_with(level, setting, clash) }
 
   entry = @entries[setting]
   rules = entry.rulebook.rules_along(@tree.chain(level))
   proof rules_follow_path(@tree, entry.rulebook, level)
   proof rules_decide_legality(self, level, setting)
   _ = Limits.of_checked(entry.setting, rules) catch clash {
+    proof closest_is_inherited(self, level, setting)
     proof highest_clash_spares_heirs(self, level, setting, clash)
 
     // A clash that doesn't involve this level is reported higher up.
@@ -402,6 +407,11 @@ pub spec fn Hierarchy.is_fair(self, level: Str, setting: Str, clash: Clash) -> B
   @entries.get(setting) is some(entry)
     and clash.is_fair_to(entry.setting.kind, clash.rules)
     and every rule in clash.rules { @binds(level, setting, rule) }
+}
+
+// Whether this is the clash that `resolve` fails with.
+pub spec fn Hierarchy.clashes_with(self, level: Str, setting: Str, clash: Clash) -> Bool {
+  @outcome(level, setting) == :clash(Frozen.of(clash))
 }
 
 pub spec fn Hierarchy.is_highest(self, level: Str, setting: Str, clash: Clash) -> Bool {
