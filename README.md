@@ -138,8 +138,9 @@ These are tested by examples, and most are also compared with a slow model over 
 A history has several settings, gains levels and settings as it goes, and includes calls that fail.
 - What each restriction means.
 - The order and the repeats of a repaired list.
-- Which clash is blamed when several end at the same rule, and the order of its rules.
-- The order of a preview, and of the numbers or choices in `allowed()`.
+- Which clash is blamed when several end at the same rule, and the order of its rules and levels.
+- The order of a preview and of `clashes`.
+- That the numbers or choices in `allowed()` are in order, with no repeats.
 - Which `Problem` a mistake fails with, and the wording of the messages.
 
 Two things are checked at run time, and panic if a caller gets them wrong: a step's size is at least

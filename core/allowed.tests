@@ -12,6 +12,11 @@ test "listed numbers meet bounds and steps, whichever comes first" {
   expect left_by(:number, [listed, :at_least(91)]) is none
 }
 
+test "a second list of numbers doesn't reorder or repeat them" {
+  expect left_by(:number, [:only_numbers([10, 20, 30]), :only_numbers([30, 10, 30])])
+    == :numbers([10, 30])
+}
+
 test "choices stay in the order that they were declared" {
   kind = Kind.choice(Set.of(["a", "b", "c"]))
   expect left_by(kind, [:only_choices(["c", "a"])]) == :choices(["a", "c"])

@@ -22,6 +22,11 @@ test "three levels can clash though any two of them agree" {
   expect Clash.among(:number, rules).rules == rules
 }
 
+test "the levels that clash are named from the top down" {
+  rules = [rule("sales", :at_most(60)), rule("ann", :at_least(90))]
+  expect Clash.among(:number, rules).levels() == ["sales", "ann"]
+}
+
 test "a step is blamed if it skips the whole range" {
   rules = [rule("acme", :at_least(11)), rule("acme", :at_most(19)), rule("sales", :step(10, 0))]
   clash = Clash.among(:number, rules)

@@ -1,4 +1,4 @@
-import limits { Clash, Limits, Policy, Restriction, Rule, Setting, StepSize }
+import limits { Clash, Limits, Policy, Restriction, Rule, Setting, StepSize, Value }
 import ./model { RestrictionSeed, ValueSeed, World }
 
 test "a chain of rules agrees with the model" (
@@ -17,6 +17,15 @@ test "a chain of rules agrees with the model" (
     }
 
     expect combined.resolve(wanted) == world.resolve(rules, wanted)
+
+    // A menu offers each legal value once, from lowest to highest.
+    if combined.allowed() is :numbers(numbers) {
+      expect numbers.map(n => Value.number(n)) == world.legal_values(rules)
+    }
+
+    if combined.allowed() is :choices(choices) {
+      expect choices.map(choice => Value.choice(choice)) == world.legal_values(rules)
+    }
   }
 }
 
