@@ -6,6 +6,13 @@
   left with no legal value get the clash in place of a value until one side is lifted.
 - **Is a department's preference handed down?** SPEC.md only gives preferences to people. Here any
   level may have one, and a level with none takes the closest one above it, or else the default.
+  `:reset` still goes to the setting's default, and not to the department's preference.
+- **Should an explanation also name a rule that only steered a move?** If Acme allows only 10 or 90,
+  and Sales at most 60, it says "90 became 10 because Sales allows at most 60". Acme is why it isn't
+  60, but isn't named, since it permitted 90. The alternative is a list of rules in each adjustment.
+- **Should a level be able to move or leave?** SPEC.md doesn't say, and here it can't. To move a
+  person to another department, a caller has to build a new Hierarchy from its own records, since
+  no call lists the levels or the settings.
 
 ## Rules that must always hold
 1. My effective value satisfies every restriction at my level and at every level above me.
@@ -23,6 +30,7 @@
 - A looser restriction at a lower level is accepted, and matters only once the tighter one is lifted.
 - Forcing a value overrides nothing. If a restriction above or below forbids it, that's a clash.
 - Adding a restriction that the level already has does nothing. Lifting one that it doesn't have fails.
+  A restriction that lists the same items in another order is a different one.
 - Rules are taken from the top level down, and within a level in the order that they were added. A
   replacement goes last, unless the level already has it, so replacing a restriction with itself
   does nothing.
@@ -30,11 +38,14 @@
   move starts again from the preference, so a value is never rounded twice.
 - Where several sets of rules clash, the one whose lowest rule is highest is reported. Mending it may
   uncover another.
+- `clashes` goes through the settings in the order that they were declared, and through each one's
+  levels in the order that they first restricted it.
 - A preview leaves out a level whose value stays the same for a new reason, and one that has no value
   both before and after.
 - A list's order and repeats count, so forcing the same members in two orders is a clash.
 - `Limits.combine` refuses a mistake in any rule, even if the rules above it already clash.
 - A repaired list keeps the order and the repeats of what stays. Missing members go at the end, in the
   order that they were required.
+- Messages don't quote a list's members, so the lists `["a, b"]` and `["a", "b"]` read the same.
 - Names are compared exactly, and a level's name is unique in its whole hierarchy. There may be
   several top levels.

@@ -90,8 +90,21 @@ fn main() {
 }
 ```
 
+## Time and memory
 In bench/main.stet, resolving a number for a million people takes about a second, and previewing a
 cap on all of them takes a little longer.
+
+An adjustment's `rule`, a preview's clash and the `pool` in `allowed()` are shared, as `Frozen`
+values. Read them as usual, and add `.value` to compare one with a plain value.
+
+Some costs grow faster than the input:
+- Each rule keeps its own copy of the required members, the forced list or the listed numbers that
+  hold so far. So require many members in one restriction: 8,000 separate ones take 3 GB.
+- `preview` and `clashes` combine the rules afresh for each level that has restrictions of its own,
+  and each such level in a preview has its own copy of the rules that it blames. For 10,000 of them
+  under a pool of 5,000 members, a call takes 2 to 4 seconds.
+- Time grows with the square of a hierarchy's depth in those two calls, and with the square of the
+  number of restrictions that one level adds. It reaches a second at about 10,000 and 20,000.
 
 ## What's proved
 These hold for every hierarchy, and for the whole range of Int.
@@ -121,7 +134,8 @@ Changes
   and `after` are what `resolve` gives before and after `apply`. It fails just when `apply` would.
 - `restrict`, `lift` and `apply` make the one change that they're given, and leave every other
   restriction in force and in order. No other call adds or removes one. `restrict` never makes a
-  value legal, and `lift` never makes one illegal.
+  value legal, and `lift` never makes one illegal. A change that leaves the same restrictions in
+  force alters nobody's value or explanation.
 - Only `prefer` and `clear_preference` change a preference. One that was in effect is in effect
   again after a restriction has been added and lifted.
 - Levels and settings are stored as they're given, and no later call moves, alters or loses one.
@@ -142,6 +156,8 @@ A history has several settings, gains levels and settings as it goes, and includ
 - The order of a preview and of `clashes`.
 - That the numbers or choices in `allowed()` are in order, with no repeats.
 - Which `Problem` a mistake fails with, and the wording of the messages.
+- That two long lists combine in linear time, and that a pool or an inherited rule isn't copied for
+  each rule or person.
 
 Two things are checked at run time, and panic if a caller gets them wrong: a step's size is at least
 1, and a list's policy is `:nearest` or `:reset`. For input from outside, use `StepSize.of(n)` and
