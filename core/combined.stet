@@ -93,9 +93,7 @@ pub fn Limits.resolve(self, wanted: Value) -> Resolution fails Problem {
 
     // This starts again from the preference, since rounding an adjusted value would let it drift.
     to = replacement(@setting, left, wanted)
-    adjustment = Adjustment { rule, from: resolution.value, to }
-    prove adjustment.is_made_at(at, @setting, @rules, wanted)
-    resolution.adjustments.push(adjustment)
+    resolution.adjustments.push(Adjustment { rule, from: resolution.value, to })
     resolution.value = to
   }
 

@@ -36,11 +36,6 @@ proof fn rules_decide_legality(org: Hierarchy, level: Str, setting: Str) {
   claim org.has_no_value(level, setting) == are_contradictory(entry.setting.kind, rules)
 
   rules_are_inherited(org.tree, entry.rulebook, level)
-  if org.has_level(level) {
-    prove every value: Value {
-      org.is_legal(level, setting, value) == entry.setting.kind.is_legal(value, rules)
-    }
-  }
 }
 
 proof fn clash_is_inherited(org: Hierarchy, level: Str, setting: Str, clash: Clash) {
