@@ -1,18 +1,7 @@
 # Notes
 
 ## Open questions
-- **Should a restriction that causes a clash be refused?** SPEC.md only says that it's reported. It's
-  stored, since otherwise a department could block the organization's new cap. The levels that are
-  left with no legal value get the clash in place of a value until one side is lifted.
-- **Is a department's preference handed down?** SPEC.md only gives preferences to people. Here any
-  level may have one, and a level with none takes the closest one above it, or else the default.
-  `:reset` still goes to the setting's default, and not to the department's preference.
-- **Should an explanation also name a rule that only steered a move?** If Acme allows only 10 or 90,
-  and Sales at most 60, it says "90 became 10 because Sales allows at most 60". Acme is why it isn't
-  60, but isn't named, since it permitted 90. The alternative is a list of rules in each adjustment.
-- **Should a level be able to move or leave?** SPEC.md doesn't say, and here it can't. To move a
-  person to another department, a caller has to build a new Hierarchy from its own records, since
-  no call lists the levels or the settings.
+None.
 
 ## Rules that must always hold
 1. My effective value satisfies every restriction at my level and at every level above me.
@@ -27,6 +16,13 @@
 7. A preview changes nothing, and lists exactly those whose value the change would alter.
 
 ## Other rules that a user would notice
+- A restriction that causes a clash is stored, so that a department can't block the organization's
+  new cap. The levels with no legal value get the clash in place of one until a side is lifted.
+- A level with no preference takes the closest one above it. `:reset` goes to the setting's default,
+  and not to that preference.
+- An adjustment names only the rule that ruled out the value before it, and not one that only steered
+  the move. If Acme allows only 10 or 90, and Sales at most 60, it says "90 became 10 because Sales
+  allows at most 60".
 - A looser restriction at a lower level is accepted, and matters only once the tighter one is lifted.
 - Forcing a value overrides nothing. If a restriction above or below forbids it, that's a clash.
 - Adding a restriction that the level already has does nothing. Lifting one that it doesn't have fails.
