@@ -89,3 +89,10 @@ test "a preview shares whichever long restriction it blames, before or after the
   change = if is_lifted { Change.lift(long) } else { Change.add(long) }
   expect tasks.isolated(limits: tight, () => org.preview("acme", "setting", change).size) == 2_002
 }
+
+test "a preview doesn't hold a copy of one explanation for each person" {
+  var org = large_org(Setting.list([], :nearest))
+  for app in names(25) { org.restrict("acme", "setting", :require_members([app])) }
+  change = Change.add(:require_members(["vpn"]))
+  expect tasks.isolated(limits: tight, () => org.preview("acme", "setting", change).size) == 2_002
+}
