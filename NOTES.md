@@ -14,6 +14,10 @@ None.
 6. Every adjustment names the highest restriction that ruled out the value before it, and the
    adjustments lead from my preference to my effective value.
 7. A preview changes nothing, and lists exactly those whose value the change would alter.
+8. A preview shows me my own explanation, and never someone else's that differs from it, even if we
+   end at the same value.
+9. Each further person who wants the same value as another, and is bound by the same rules, adds only
+   a small, fixed amount to a preview's memory, however long their explanation is.
 
 ## Other rules that a user would notice
 - A restriction that causes a clash is stored, so that a department can't block the organization's

@@ -94,8 +94,13 @@ fn main() {
 In bench/main.stet, resolving a number for a million people takes about a second, and previewing a
 cap on all of them takes a little longer.
 
-An adjustment's `rule`, a preview's clash and the `pool` in `allowed()` are shared, as `Frozen`
-values. Read them as usual, and add `.value` to compare one with a plain value.
+In a preview, people who want the same value and are bound by the same rules share one explanation,
+whether they inherit that value or each saved it.
+
+An impact's `before` and `after`, an adjustment's `rule`, a preview's clash and the `pool` in
+`allowed()` are shared, as `Frozen` values. Read them as usual, add `.value` to compare one with a
+plain value, and use `Frozen.of` to build one. So `impact.after.value` is the whole `Outcome`, and
+`impact.after.value()` is its effective value.
 
 Some costs grow faster than the input:
 - Each rule keeps its own copy of the required members, the forced list or the listed numbers that

@@ -43,7 +43,7 @@ pub fn preview_comes_true(
   // Stating these first keeps the proof quick.
   prove (old org).outcome(person, setting) == before and org.outcome(person, setting) == after
 
-  actual = Impact { level: person, before, after }
+  actual = Impact { level: person, before: Frozen.of(before), after: Frozen.of(after) }
   impacts.any(impact => impact.level == person) == (before.value() != after.value())
     and impacts.all(impact => impact.level != person or impact == actual)
 }

@@ -5,8 +5,9 @@ part of hierarchy
 // A clash is shared, since its rules may hold long lists, and it may reach everyone.
 pub type Outcome = resolved(Resolution) | clash(Frozen<Clash>)
 
-// A level whose effective value would change, be lost to a clash, or come back from one.
-pub data Impact { level: Text, before: Outcome, after: Outcome }
+// A level whose effective value would change, be lost to a clash, or come back from one. The
+// outcomes are shared, since an explanation may be long, and may be the same for everyone.
+pub data Impact { level: Text, before: Frozen<Outcome>, after: Frozen<Outcome> }
 
 pub fn Outcome.value(self) -> Value? {
   claim result == value_of(self)
@@ -47,15 +48,12 @@ pub fn Hierarchy.preview(self, level: Str, setting: Str, change: Change) -> List
   entry = @entry(level, setting)
   proposed = entry.proposal(level, change)
 
-  var current = Survey { tree: @tree, setting: entry.setting, rulebook: entry.rulebook }
-  var changed = Survey { tree: @tree, setting: entry.setting, rulebook: proposed }
+  var survey = Survey { tree: @tree, setting: entry.setting, current: entry.rulebook, proposed }
   var impacts = List<Impact>()
   branch = @tree.branch(level)
   for reached in branch {
-    invariant identical(current.tree, @tree) and identical(changed.tree, @tree)
-    invariant identical(current.setting, entry.setting)
-      and identical(changed.setting, entry.setting)
-    invariant identical(current.rulebook, entry.rulebook) and identical(changed.rulebook, proposed)
+    invariant identical(survey.tree, @tree) and identical(survey.setting, entry.setting)
+    invariant identical(survey.current, entry.rulebook) and identical(survey.proposed, proposed)
     invariant names_nobody_twice(impacts)
       and every impact in impacts { not _rest.has(impact.level) }
     invariant every impact in impacts { @is_impact(impact, setting, proposed) }
@@ -70,9 +68,9 @@ pub fn Hierarchy.preview(self, level: Str, setting: Str, change: Change) -> List
     proof closest_is_inherited(self, reached, setting)
     proof rules_follow_path(@tree, entry.rulebook, reached)
     proof rules_follow_path(@tree, proposed, reached)
-    before = current.outcome(chain, wanted)
-    after = changed.outcome(chain, wanted)
-    if before.value() != after.value() { impacts.push(Impact { level: reached, before, after }) }
+    if survey.shift(chain, wanted) is some(Shift { before, after }) {
+      impacts.push(Impact { level: reached, before, after })
+    }
   }
 
   prove every who: Text {
@@ -91,43 +89,80 @@ fn Entry.proposal(self, level: Str, change: Change) -> Rulebook fails Problem {
   proposed
 }
 
-// Resolves many levels under one rulebook. Most people have no restrictions of their own, so the
-// limits that a level hands down are combined once and shared.
+// The outcomes on either side of a change that alters a value.
+type Shift { before: Frozen<Outcome>, after: Frozen<Outcome> }
+
+// Resolves many levels under two rulebooks. Most people have no restrictions of their own, so all
+// who inherit their limits from one level make up a cohort, which is kept under that level's name.
 type Survey {
   tree: read Tree,
   setting: read Setting,
-  rulebook: read Rulebook,
-  handed_down: Map<Text, Combined> = Map(),
+  current: read Rulebook,
+  proposed: read Rulebook,
+  cohorts: Map<Text, Cohort> = Map(),
 }
   // What's shared is what combining that level's rules afresh would give.
-  claim every level, combined in @handed_down {
-    combined.is_from(@setting, @rulebook.rules_for(@tree, level))
+  claim every level, cohort in @cohorts {
+    cohort.before.is_from(@setting, @current.rules_for(@tree, level))
+      and cohort.after.is_from(@setting, @proposed.rules_for(@tree, level))
   }
+  // Nobody is handed a Shift but the one that resolving their value afresh would give.
+  claim every level, cohort in @cohorts {
+    every wanted, shift in cohort.shifts {
+      value_of(shift.before.value) != value_of(shift.after.value)
+        and shift.before.is_from(@setting, @current.rules_for(@tree, level), wanted)
+        and shift.after.is_from(@setting, @proposed.rules_for(@tree, level), wanted)
+    }
+  }
+
+// Levels that are bound by the same rules, so those that want the same value share one Shift.
+type Cohort { before: Combined, after: Combined, shifts: Map<Value, Shift> = Map() }
 
 type Combined = limits(Limits) | clash(Frozen<Clash>)
 
-fn Survey.outcome(edit self, chain: [Text], wanted: Value) -> Outcome fails Problem {
+// Returns none if the change leaves the value alone for the level at the end of the chain.
+fn Survey.shift(edit self, chain: [Text], wanted: Value) -> Shift? fails Problem {
   proved require not chain.is_empty() and chain == @tree.path(chain[chain.size - 1])
+
+  spec before = outcome_of(old @setting, (old @current).along(chain), wanted)
+  spec after = outcome_of(old @setting, (old @proposed).along(chain), wanted)
+
   claim succeeds or not @setting.kind.has(wanted)
-  claim if succeeds {
-    outcome_of(@setting, @rulebook.along(chain), wanted) == result
-  }
+  claim if succeeds { is_shift(result, before, after) }
+  claim identical(@tree, old @tree) and identical(@setting, old @setting)
+  claim identical(@current, old @current) and identical(@proposed, old @proposed)
 
-  claim identical(@setting, old @setting)
-    and identical(@rulebook, old @rulebook)
-    and identical(@tree, old @tree)
-
-  source = chain.find_last_where(level => not @rulebook.imposed_by(level).is_empty()) else 0
-  proof nothing_is_added_below(@tree, @rulebook, chain, source)
+  source = chain.find_last_where(level => @has_restrictions(level)) else 0
+  proof nothing_is_added_below(@tree, @current, chain, source)
+  proof nothing_is_added_below(@tree, @proposed, chain, source)
 
   // Limits aren't kept until someone inherits them, or each person's own would fill the memory.
-  if source == chain.size - 1 { return @combine(chain).outcome(wanted) }
-  if not @handed_down.has(chain[source]) { @handed_down[chain[source]] = @combine(chain) }
-  @handed_down[chain[source]].outcome(wanted)
+  if source == chain.size - 1 { return @cohort(chain).compare(wanted) }
+  if not @cohorts.has(chain[source]) { @cohorts[chain[source]] = @cohort(chain) }
+  edit cohort = @cohorts[chain[source]]
+  if cohort.shifts.get(wanted) is some(known) { return known }
+
+  // Only what the preview will hold anyway is kept, so those who aren't affected cost no memory.
+  shift = try cohort.compare(wanted)
+  cohort.shifts[wanted] = shift
+  shift
 }
 
-fn Survey.combine(self, chain: [Text]) -> Combined {
-  Combined.of(@setting, @rulebook.rules_along(chain))
+fn Survey.has_restrictions(self, level: Str) -> Bool {
+  not @current.imposed_by(level).is_empty() or not @proposed.imposed_by(level).is_empty()
+}
+
+fn Survey.cohort(self, chain: [Text]) -> Cohort {
+  Cohort {
+    before: Combined.of(@setting, @current.rules_along(chain)),
+    after: Combined.of(@setting, @proposed.rules_along(chain)),
+  }
+}
+
+fn Cohort.compare(self, wanted: Value) -> Shift? fails Problem {
+  (from, to) = (@before.outcome(wanted), @after.outcome(wanted))
+  if from.value() == to.value() { return none }
+  Shift { before: Frozen.of(from), after: Frozen.of(to) }
 }
 
 fn Combined.of(setting: Setting, rules: [Rule]) -> Combined {
@@ -168,13 +203,21 @@ spec fn Hierarchy.are_impacts(self, impacts: [Impact], setting: Str, proposed: R
 
 spec fn Hierarchy.is_impact(self, impact: Impact, setting: Str, proposed: Rulebook) -> Bool {
   @is_affected(impact.level, setting, proposed)
-    and @outcome(impact.level, setting) == impact.before
-    and @outcome_under(proposed, impact.level, setting) == impact.after
+    and @outcome(impact.level, setting) == impact.before.value
+    and @outcome_under(proposed, impact.level, setting) == impact.after.value
 }
 
 spec fn Hierarchy.is_affected(self, level: Str, setting: Str, proposed: Rulebook) -> Bool {
   @has_level(level)
     and value_of(@outcome(level, setting)) != value_of(@outcome_under(proposed, level, setting))
+}
+
+// Whether this holds the two outcomes, or is none because they have the same value.
+spec fn is_shift(shift: Shift?, before: Outcome?, after: Outcome?) -> Bool {
+  found = shift else return value_of(before) == value_of(after)
+  value_of(before) != value_of(after)
+    and before == found.before.value
+    and after == found.after.value
 }
 
 spec fn names_nobody_twice(impacts: [Impact]) -> Bool {
@@ -205,4 +248,10 @@ spec fn Combined.is_from(self, setting: Setting, rules: [Rule]) -> Bool {
   rules.size <= longest_list
     and Combined.of(setting, rules) returns _
     and identical(self, Combined.of(setting, rules))
+}
+
+spec fn Outcome.is_from(self, setting: Setting, rules: [Rule], wanted: Value) -> Bool {
+  rules.size <= longest_list
+    and settle(setting, rules, wanted) returns _
+    and settle(setting, rules, wanted) == self
 }

@@ -212,8 +212,8 @@ fn change_as_previewed(
   make_change(edit org, level, setting, change, route)
   impacts = everyone.map(who => Impact {
     level: who,
-    before: outcome(earlier, who, setting),
-    after: outcome(org, who, setting),
+    before: Frozen.of(outcome(earlier, who, setting)),
+    after: Frozen.of(outcome(org, who, setting)),
   })
 
   expect earlier.preview(level, setting, change)
