@@ -1,4 +1,4 @@
-import limits { Change, Setting }
+import limits { Change, Hierarchy, Outcome, Setting }
 import ./acme { acme }
 
 test "a preview lists just those whose value would change, and changes nothing" {
@@ -50,4 +50,48 @@ test "a change that would be refused can't be previewed" {
   expect acme().preview("acme", "timeout", :lift(:at_most(1))) fails :unknown_rule(_)
   expect acme().preview("acme", "timeout", :add(:only_members([]))) fails :wrong_kind("number")
   expect acme().preview("acne", "timeout", :add(:at_most(1))) fails :unknown_level("acne")
+}
+
+test "people who end at the same value each get their own explanation" {
+  var org = Hierarchy.new()
+  org.declare("timeout", Setting.number(30, :nearest))
+  org.add_level("Acme", under: none)
+  for department in ["Finance", "Sales"] {
+    org.add_level(department, under: "Acme")
+    org.restrict(department, "timeout", :at_most(60))
+  }
+
+  for person in ["Ann", "Bob", "Cy", "Di"] {
+    org.add_level(person, under: if person == "Cy" { "Sales" } else { "Finance" })
+    org.prefer(person, "timeout", :number(if person == "Bob" { 70 } else { 90 }))
+  }
+
+  org.restrict("Di", "timeout", :step(25, origin: 0))
+  impacts = org.preview("Acme", "timeout", :add(:at_most(45)))
+  expect impacts.map(impact => "{impact.level}: {impact.before}") == [
+    "Ann: 60 (90 became 60 because Finance allows at most 60)",
+    "Bob: 60 (70 became 60 because Finance allows at most 60)",
+    "Cy: 60 (90 became 60 because Sales allows at most 60)",
+    "Di: 50 (90 became 60 because Finance allows at most 60; "
+      + "60 became 50 because Di requires steps of 25)",
+  ]
+
+  expect impacts.map(impact => "{impact.level}: {impact.after}") == [
+    "Ann: 45 (90 became 45 because Acme allows at most 45)",
+    "Bob: 45 (70 became 45 because Acme allows at most 45)",
+    "Cy: 45 (90 became 45 because Acme allows at most 45)",
+    "Di: 25 (90 became 45 because Acme allows at most 45; "
+      + "45 became 25 because Di requires steps of 25)",
+  ]
+}
+
+test "a shared outcome is read like a plain one, and compared by its `.value`" {
+  var org = acme()
+  org.prefer("bo", "timeout", :number(90))
+  expect org.preview("sales", "timeout", :add(:at_most(60))) is [impact]
+    and impact.after.value() == :number(60)
+    and impact.after is :resolved(resolution)
+    and resolution.value == :number(60)
+    and resolution.adjustments[0].rule.level == "sales"
+    and impact.before.value == Outcome.resolved(org.resolve("bo", "timeout"))
 }

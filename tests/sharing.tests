@@ -88,3 +88,12 @@ test "people who are alike cost a preview little, however long their explanation
 
   expect affected == people
 }
+
+test "a preview keeps nothing of those it doesn't affect, even if no two are alike" {
+  set_time_limit(120s)
+  story = Story.new(:many_members)
+  var org = story.org(:default, ["acme"])
+  for person in names(people) { org.prefer(person, "setting", :list([person, "vpn"])) }
+  change = Change.add(story.last)
+  expect tasks.isolated(limits: budget, () => org.preview("acme", "setting", change).size) == 3
+}
