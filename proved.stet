@@ -42,6 +42,11 @@ pub fn preview_comes_true(
 
   // Stating these first keeps the proof quick.
   prove (old org).outcome(person, setting) == before and org.outcome(person, setting) == after
+  prove every impact in impacts {
+    if impact.level == person {
+      impact.before.value == before and impact.after.value == after
+    }
+  }
 
   actual = Impact { level: person, before: Frozen.of(before), after: Frozen.of(after) }
   impacts.any(impact => impact.level == person) == (before.value() != after.value())

@@ -51,19 +51,21 @@ pub fn Hierarchy.preview(self, level: Str, setting: Str, change: Change) -> List
   var survey = Survey { tree: @tree, setting: entry.setting, current: entry.rulebook, proposed }
   var impacts = List<Impact>()
   branch = @tree.branch(level)
-  for reached in branch {
+  for reached, parent in branch {
     invariant identical(survey.tree, @tree) and identical(survey.setting, entry.setting)
     invariant identical(survey.current, entry.rulebook) and identical(survey.proposed, proposed)
     invariant names_nobody_twice(impacts)
       and every impact in impacts { not _rest.has(impact.level) }
     invariant every impact in impacts { @is_impact(impact, setting, proposed) }
-    invariant every who in branch {
+    invariant every who, _ in branch {
       if not _rest.has(who) and @is_affected(who, setting, proposed) {
         any impact in impacts { impact.level == who }
       }
     }
 
-    chain = @tree.chain(reached)
+    // Looking up each person's parent again would be the slowest step in a large preview.
+    var chain: List<Text> = if parent is some(above) { @tree.chain(above) } else { [] }
+    chain.push(reached)
     wanted = entry.wanted_along(chain)
     proof closest_is_inherited(self, reached, setting)
     proof rules_follow_path(@tree, entry.rulebook, reached)

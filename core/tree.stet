@@ -52,18 +52,19 @@ pub fn Tree.chain(self, level: Str) -> List<Text> {
   }
 }
 
-// This level and all that are under it, in the order that they were added.
-pub fn Tree.branch(self, top: Str) -> Set<Text> {
+// This level and all that are under it, in the order that they were added, each with its parent.
+pub fn Tree.branch(self, top: Str) -> Map<Str, Str?> {
   claim every level: Text {
     result.has(level) == (@has(level) and @is_within(level, top))
   }
 
-  var found = Set<Text>()
+  claim every level, parent in result { parent == @parent(level) }
+
+  var found = Map<Str, Str?>()
   for at in 0..@parents.size {
     level = @parents.key_at(at)
-    if level == top or (@parents.value_at(at) is some(above) and found.has(above)) {
-      found.add(level)
-    }
+    parent: Str? = @parents.value_at(at)
+    if level == top or (parent is some(above) and found.has(above)) { found[level] = parent }
   }
 
   found
