@@ -91,11 +91,23 @@ fn main() {
 ```
 
 ## Time and memory
-In bench/main.stet, resolving a number for a million people takes about a second, and previewing a
-cap on all of them takes a little longer.
+In bench/main.stet, resolving a number for a million people takes about a second, and so does
+previewing a cap on all of them.
 
 In a preview, people who want the same value and are bound by the same rules share one explanation,
-whether they inherit that value or each saved it.
+whether they inherit that value or each saved it. Each further one costs about 100 bytes. But an
+affected person who wants a value that nobody else under those rules does, or who has restrictions of
+their own, costs a whole explanation, in which every adjustment holds two values. bench/apps.stet has
+50,000 people in 200 departments, with 25 apps required one by one, and previews requiring one more:
+
+| Scenario | Who differs | The program's peak memory |
+|-|-|-:|
+| `one_more` | Nobody. | 12 MB |
+| `two_editors` | Each person saved one of two lists. | 21 MB |
+| `department_tools` | Five of the 25 apps are each department's own. | 58 MB |
+| `some_unique` | One person in ten saved a list that nobody else did, which costs 67 KB each. | 350 MB |
+| `all_unique` | Everyone did. | 3.4 GB |
+| `own_rules` | Everyone has a restriction of their own. | 3.7 GB |
 
 An impact's `before` and `after`, an adjustment's `rule`, a preview's clash and the `pool` in
 `allowed()` are shared, as `Frozen` values. Read them as usual, add `.value` to compare one with a
@@ -136,7 +148,8 @@ Clashes
 
 Changes
 - A preview lists each level whose value the change would alter, once, and no others. Its `before`
-  and `after` are what `resolve` gives before and after `apply`. It fails just when `apply` would.
+  and `after` are what `resolve` gives before and after `apply`, with every adjustment, so sharing
+  never shows anyone an explanation that differs from their own. It fails just when `apply` would.
 - `restrict`, `lift` and `apply` make the one change that they're given, and leave every other
   restriction in force and in order. No other call adds or removes one. `restrict` never makes a
   value legal, and `lift` never makes one illegal. A change that leaves the same restrictions in
@@ -163,6 +176,8 @@ A history has several settings, gains levels and settings as it goes, and includ
 - Which `Problem` a mistake fails with, and the wording of the messages.
 - That two long lists combine in linear time, and that a pool or an inherited rule isn't copied for
   each rule or person.
+- That people who are alike cost a preview little memory, and that it keeps no explanation for those
+  it doesn't affect.
 
 Two things are checked at run time, and panic if a caller gets them wrong: a step's size is at least
 1, and a list's policy is `:nearest` or `:reset`. For input from outside, use `StepSize.of(n)` and

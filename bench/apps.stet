@@ -6,13 +6,20 @@ import limits { Change, Hierarchy, Impact, Setting }
 const people = 50_000
 const departments = 200
 
-type Scenario = one_more | one_fewer | department_tools | two_editors | some_unique | all_unique
+type Scenario =
+  | one_more
+  | one_fewer
+  | department_tools
+  | two_editors
+  | some_unique
+  | all_unique
+  | own_rules
 
 fn numbered(stem: Str, count: Size) -> List<Text> { List.filled_by(count, at => "{stem}{at}") }
 
 fn Scenario.saved_app(self, person: Int) -> Text? {
   match self {
-    :one_more | :one_fewer | :department_tools => none
+    :one_more | :one_fewer | :department_tools | :own_rules => none
     :two_editors => if person % 3 == 0 { "vim" } else { "emacs" }
     :some_unique => if person % 10 == 0 { "own{person}" } else { none }
     :all_unique => "own{person}"
@@ -38,6 +45,7 @@ fn Scenario.org(self) -> Hierarchy {
   for at, person in numbered("P", people) {
     org.add_level(person, under: "D{at % departments}")
     if @saved_app(at) is some(app) { org.prefer(person, "apps", :list([app])) }
+    if self == :own_rules { require_each(edit org, person, ["own{at}"]) }
   }
 
   org
