@@ -139,13 +139,24 @@ fn Survey.shift(edit self, chain: [Text], wanted: Value) -> Shift? fails Problem
   proof nothing_is_added_below(@tree, @proposed, chain, source)
 
   // Limits aren't kept until someone inherits them, or each person's own would fill the memory.
-  if source == chain.size - 1 { return @cohort(chain).compare(wanted) }
-  if not @cohorts.has(chain[source]) { @cohorts[chain[source]] = @cohort(chain) }
+  if source == chain.size - 1 {
+    from = @combine(@current, chain).outcome(wanted)
+    to = @combine(@proposed, chain).outcome(wanted)
+    return Shift.between(from, to)
+  }
+
+  if not @cohorts.has(chain[source]) {
+    @cohorts[chain[source]] = Cohort {
+      before: @combine(@current, chain),
+      after: @combine(@proposed, chain),
+    }
+  }
+
   edit cohort = @cohorts[chain[source]]
   if cohort.shifts.get(wanted) is some(known) { return known }
 
   // Only what the preview will hold anyway is kept, so those who aren't affected cost no memory.
-  shift = try cohort.compare(wanted)
+  shift = try Shift.between(cohort.before.outcome(wanted), cohort.after.outcome(wanted))
   cohort.shifts[wanted] = shift
   shift
 }
@@ -154,17 +165,13 @@ fn Survey.has_restrictions(self, level: Str) -> Bool {
   not @current.imposed_by(level).is_empty() or not @proposed.imposed_by(level).is_empty()
 }
 
-fn Survey.cohort(self, chain: [Text]) -> Cohort {
-  Cohort {
-    before: Combined.of(@setting, @current.rules_along(chain)),
-    after: Combined.of(@setting, @proposed.rules_along(chain)),
-  }
+fn Survey.combine(self, rulebook: Rulebook, chain: [Text]) -> Combined {
+  Combined.of(@setting, rulebook.rules_along(chain))
 }
 
-fn Cohort.compare(self, wanted: Value) -> Shift? fails Problem {
-  (from, to) = (@before.outcome(wanted), @after.outcome(wanted))
-  if from.value() == to.value() { return none }
-  Shift { before: Frozen.of(from), after: Frozen.of(to) }
+fn Shift.between(take before: Outcome, take after: Outcome) -> Shift? {
+  if before.value() == after.value() { return none }
+  Shift { before: Frozen.of(before), after: Frozen.of(after) }
 }
 
 fn Combined.of(setting: Setting, rules: [Rule]) -> Combined {
