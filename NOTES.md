@@ -13,11 +13,17 @@ None.
    restrictions that take part in it.
 6. Every adjustment names the highest restriction that ruled out the value before it, and the
    adjustments lead from my preference to my effective value.
-7. A preview changes nothing, and lists exactly those whose value the change would alter.
+7. A preview changes nothing, and lists exactly those whose value the change or the reorganization
+   would alter, with the outcomes that they'd really get.
 8. A preview shows me my own explanation, and never someone else's that differs from it, even if we
    end at the same value.
-9. Each further person who wants the same value as another, and is bound by the same rules, adds only
-   a small, fixed amount to a preview's memory, however long their explanation is.
+9. Each further person who wants the same value as another, and is bound by the same rules, both
+   before and after, adds only a small, fixed amount to a preview's memory, however long their
+   explanation is.
+10. After a reorganization, I have the value, explanation, limits and clash that I'd have in a
+    hierarchy built afresh in the new shape. Nothing of a removed level lingers.
+11. No level is ever under itself, and a reorganization that fails changes nothing.
+12. A transfer or a leaver doesn't cost a pass over everybody.
 
 ## Other rules that a user would notice
 - A restriction that causes a clash is stored, so that a department can't block the organization's
@@ -39,7 +45,7 @@ None.
 - Where several sets of rules clash, the one whose lowest rule is highest is reported. Mending it may
   uncover another.
 - `clashes` goes through the settings in the order that they were declared, and through each one's
-  levels in the order that they first restricted it.
+  levels in the order that they first restricted it. A reorganization doesn't reorder them.
 - A preview leaves out a level whose value stays the same for a new reason, and one that has no value
   both before and after.
 - A list's order and repeats count, so forcing the same members in two orders is a clash.
@@ -49,3 +55,7 @@ None.
 - Messages don't quote a list's members, so the lists `["a, b"]` and `["a", "b"]` read the same.
 - Names are compared exactly, and a level's name is unique in its whole hierarchy. There may be
   several top levels.
+- A step whose two names are both unknown is refused for the first.
+- A level that's merged into itself, or into one below it, is the one that "would be under itself".
+- A removed level's name that's added again is a new level, so it goes last in every order.
+- A move or a merge is made even if it frees someone from a limit, or leaves them with no value.
