@@ -76,6 +76,35 @@ pub fn Hierarchy.add_level(edit self, level: Str, under: Str?) fails Problem {
   @tree.add(level, under)
 }
 
+// The level that this one is directly under, or none if it's at the top.
+pub fn Hierarchy.parent_of(self, level: Str) -> Text? fails Problem {
+  claim succeeds == @has_level(level)
+  claim if succeeds { result == @parent(level) }
+
+  @tree.check(level)
+  @tree.parent(level)
+}
+
+// The levels directly under this one, in the order that they were added.
+pub fn Hierarchy.children_of(self, level: Str) -> List<Text> fails Problem {
+  claim succeeds == @has_level(level)
+  claim if succeeds {
+    every other: Text { result.has(other) == (@parent(other) == level) }
+  }
+
+  @tree.check(level)
+  @tree.children_of(level)
+}
+
+// The levels that are under no other, in the order that they were added.
+pub fn Hierarchy.top_levels(self) -> List<Text> {
+  claim every level: Text {
+    result.has(level) == (@has_level(level) and @parent(level) is none)
+  }
+
+  @tree.children_of(none)
+}
+
 pub fn Hierarchy.declare(edit self, name: Str, take setting: Setting) fails Problem {
   claim succeeds == ((old self).declared(name) is none)
   claim if succeeds {

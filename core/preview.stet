@@ -50,21 +50,25 @@ pub fn Hierarchy.preview(self, level: Str, setting: Str, change: Change) -> List
 
   var survey = Survey { tree: @tree, setting: entry.setting, current: entry.rulebook, proposed }
   var impacts = List<Impact>()
-  branch = @tree.branch(level)
-  for reached, parent in branch {
+  tops = Set<Text>.of([level])
+  branch = @tree.branches(tops)
+  for at, link in branch {
     invariant identical(survey.tree, @tree) and identical(survey.setting, entry.setting)
     invariant identical(survey.current, entry.rulebook) and identical(survey.proposed, proposed)
-    invariant names_nobody_twice(impacts)
-      and every impact in impacts { not _rest.has(impact.level) }
+    invariant names_nobody_twice(impacts) and every impact in impacts {
+      any done in branch[..at] { done.level == impact.level }
+    }
+
     invariant every impact in impacts { @is_impact(impact, setting, proposed) }
-    invariant every who, _ in branch {
-      if not _rest.has(who) and @is_affected(who, setting, proposed) {
-        any impact in impacts { impact.level == who }
+    invariant every done in branch[..at] {
+      if @is_affected(done.level, setting, proposed) {
+        any impact in impacts { impact.level == done.level }
       }
     }
 
     // Looking up each person's parent again would be the slowest step in a large preview.
-    var chain: List<Text> = if parent is some(above) { @tree.chain(above) } else { [] }
+    reached = link.level
+    var chain: List<Text> = if link.parent is some(above) { @tree.chain(above) } else { [] }
     chain.push(reached)
     wanted = entry.wanted_along(chain)
     proof closest_is_inherited(self, reached, setting)
@@ -76,7 +80,9 @@ pub fn Hierarchy.preview(self, level: Str, setting: Str, change: Change) -> List
   }
 
   prove every who: Text {
-    if @is_affected(who, setting, proposed) { branch.has(who) }
+    if @is_affected(who, setting, proposed) {
+      any link in branch { link.level == who }
+    }
   } by {
     other_branches_keep_their_rules(@tree, entry.rulebook, proposed, level, who)
   }

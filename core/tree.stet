@@ -1,35 +1,40 @@
 // The levels of authority, and which is under which. A person is a level like any other.
 
+import ./links { Link, Links }
 import ./problem { Problem }
 
-pub type Tree { pub readonly parents: Map<Text, Text?> }
+pub type Tree { links: Links }
   // A level comes after its parent, so none can be its own ancestor.
-  claim every level, parent in @parents {
-    if parent is some(above) { 0 <= order(@parents, above) < order(@parents, level) }
+  claim every level: Text {
+    if @links.parent(level) is some(above) { 0 <= @links.order(above) < @links.order(level) }
   }
 
-pub fn Tree.new() -> Tree { Tree { parents: Map() } }
+pub fn Tree.new() -> Tree { Tree { links: Links.new() } }
 
 pub fn Tree.add(edit self, level: Str, parent: Str?) fails Problem {
   claim succeeds
     == (not (old self).has(level) and if parent is some(above) { (old self).has(above) })
   claim if succeeds { @has(level) and @parent(level) == parent } else { identical(self, old self) }
   claim every other: Text {
-    other == level or @parents.get(other) == (old @parents).get(other)
+    other == level
+      or (@has(other) == (old self).has(other) and @parent(other) == (old self).parent(other))
   }
 
   if @has(level) { fail :duplicate_level(level) }
   if parent is some(above) { @check(above) }
-  @parents[level] = parent
+  @links.add(level, parent)
 }
 
-pub fn Tree.has(self, level: Str) -> Bool { @parents.has(level) }
+pub fn Tree.has(self, level: Str) -> Bool { @links.has(level) }
 
 pub fn Tree.check(self, level: Str) fails Problem {
   if not @has(level) { fail :unknown_level(level) }
 }
 
-pub fn Tree.parent(self, level: Str) -> Str? { try try @parents.get(level) }
+pub fn Tree.parent(self, level: Str) -> Str? { @links.parent(level) }
+
+// The levels directly under this one, or the top levels, in the order that they were added.
+pub fn Tree.children_of(self, parent: Str?) -> List<Text> { @links.children_of(parent) }
 
 // The levels from the top down to this one, which is the last.
 pub fn Tree.chain(self, level: Str) -> List<Text> {
@@ -40,7 +45,7 @@ pub fn Tree.chain(self, level: Str) -> List<Text> {
 
   var upward = List<Text>(), current = level
   loop {
-    decreases order(@parents, current) + 1
+    decreases @order(current) + 1
     invariant @path(level) == @path(current) + upward.reversed()
     invariant (upward.first() else current) == level
     invariant every other: Text {
@@ -48,31 +53,28 @@ pub fn Tree.chain(self, level: Str) -> List<Text> {
     }
 
     upward.push(current)
-    current = @parent(current) else return upward.reversed()
+    current = @parent(current) else break
   }
+
+  upward.reverse()
+  upward
 }
 
-// This level and all that are under it, in the order that they were added, each with its parent.
-pub fn Tree.branch(self, top: Str) -> Map<Str, Str?> {
+// These levels and all that are under them, in the order that they were added, each with its
+// parent.
+pub fn Tree.branches(self, tops: Set<Text>) -> List<Link> {
   claim every level: Text {
-    result.has(level) == (@has(level) and @is_within(level, top))
+    result.any(link => link.level == level) == tops.any(top => @is_within(level, top))
   }
 
-  claim every level, parent in result { parent == @parent(level) }
+  claim every link in result { link.parent == @parent(link.level) }
 
-  var found = Map<Str, Str?>()
-  for at in 0..@parents.size {
-    level = @parents.key_at(at)
-    parent: Str? = @parents.value_at(at)
-    if level == top or (parent is some(above) and found.has(above)) { found[level] = parent }
-  }
-
-  found
+  @links.branches(tops)
 }
 
 // Whether the level is `top` itself, or is anywhere under it.
 pub spec fn Tree.is_within(self, level: Str, top: Str) -> Bool {
-  decreases order(@parents, level) + 1
+  decreases @order(level) + 1
 
   level == top or (@parent(level) is some(above) and @is_within(above, top))
 }
@@ -87,12 +89,10 @@ pub spec fn Tree.path(self, level: Str) -> [Text] {
 }
 
 // A level's position, which is after its parent's, so that a definition or a proof can walk upward.
-pub spec fn Tree.order(self, level: Str) -> Int { order(@parents, level) }
-
-spec fn order(parents: Map<Text, Text?>, level: Str) -> Int { parents.position(level) else -1 }
+pub spec fn Tree.order(self, level: Str) -> Int { @links.order(level) }
 
 pub proof fn shares_ancestors(tree: Tree, lower: Str, upper: Str) {
-  decreases order(tree.parents, lower) + 1
+  decreases tree.order(lower) + 1
   claim if tree.is_within(lower, upper) and tree.has(lower) {
     tree.has(upper) and every top: Text {
       if tree.is_within(upper, top) { tree.is_within(lower, top) }

@@ -119,3 +119,20 @@ test "departments that disagree don't clash, since neither is under the other" {
   org.restrict("legal", "timeout", :at_most(10))
   expect org.clashes() == []
 }
+
+test "the chart gives a level's parent, the levels directly under it, and the top levels" {
+  var org = acme()
+  org.add_level("globex", under: none)
+  org.add_level("al", under: "sales")
+  expect org.top_levels() == ["acme", "globex"]
+  expect org.children_of("acme") == ["sales", "legal"]
+  expect org.children_of("sales") == ["ann", "bo", "al"]
+  expect org.children_of("ann") == []
+  expect org.parent_of("ann") == "sales"
+  expect org.parent_of("acme") is none
+}
+
+test "an unknown level isn't taken to be at the top, or to have nothing under it" {
+  expect acme().parent_of("anne") fails :unknown_level("anne")
+  expect acme().children_of("anne") fails :unknown_level("anne")
+}
