@@ -16,6 +16,7 @@ import ./core/resolution
 import ./core/restriction
 import ./core/rulebook
 import ./core/setting
+import ./core/step
 
 // A tree of levels, with their restrictions and preferences. Most programs start here.
 pub type Hierarchy = hierarchy.Hierarchy
@@ -34,6 +35,7 @@ pub type Restriction = restriction.Restriction
 pub type StepSize = restriction.StepSize
 pub type Rule = restriction.Rule
 pub type Change = rulebook.Change
+pub type Step = step.Step
 
 // What a caller gets back.
 pub type Resolution = resolution.Resolution
@@ -53,3 +55,5 @@ pub type Lists = lists.Lists
 // What a call can fail with.
 pub type Clash = clash.Clash
 pub type Problem = problem.Problem
+pub type Refusal = step.Refusal
+pub type Reason = step.Reason

@@ -1,7 +1,7 @@
 // Levels, settings, restrictions and preferences. No effective value is ever stored, so none can be
 // out of date.
 
-part preview, proofs/hierarchy
+part preview, reorganization, proofs/hierarchy
 
 import ./clash { Clash, are_contradictory }
 import ./combined { Limits }
@@ -10,6 +10,7 @@ import ./resolution { Resolution }
 import ./restriction { Restriction, Rule, Value }
 import ./rulebook { Change, Rulebook }
 import ./setting { Setting }
+import ./step { Refusal, Step }
 import ./tree { Tree, ancestors_come_first, shares_ancestors }
 
 pub type Hierarchy { tree: Tree, entries: Map<Text, Entry> }
@@ -23,8 +24,8 @@ pub type Hierarchy { tree: Tree, entries: Map<Text, Entry> }
   claim every pub method {
     if fails { identical(self, old self) }
   }
-  // Nothing adds, moves or loses a level except the call that's meant to.
-  claim every pub method except [add_level] { identical(@tree, old @tree) }
+  // Nothing adds, moves or loses a level except the two calls that are meant to.
+  claim every pub method except [add_level, reorganize] { identical(@tree, old @tree) }
   // Nothing adds, alters or loses a setting except the call that's meant to.
   claim every pub method except [declare] {
     every setting: Text { identical(@declared(setting), (old self).declared(setting)) }

@@ -18,10 +18,24 @@ pub fn Links.parent(self, level: Str) -> Str? { try try @parents.get(level) }
 
 pub spec fn Links.order(self, level: Str) -> Int { @parents.position(level) else -1 }
 
-pub fn Links.add(edit self, level: Str, parent: Str?) {
+// In no particular order.
+pub fn Links.levels(self) -> List<Text> { @parents.keys() }
+
+// Adds a level, or moves one, which keeps its turn.
+pub fn Links.put(edit self, level: Str, parent: Str?) {
+  var turn = @next_turn
+  if @remove(level) is some(kept) { turn = kept } else { @next_turn += 1 }
   @parents[level] = parent
-  @children.get_or_insert(parent, Map())[level] = @next_turn
-  @next_turn += 1
+  @children.get_or_insert(parent, Map())[level] = turn
+}
+
+// Returns the level's turn, if it was here.
+fn Links.remove(edit self, level: Str) -> Turn? {
+  parent = try @parents.swap_remove(level)
+  edit siblings = @children[parent]
+  turn = siblings.swap_remove(level)
+  if siblings.is_empty() { @children.swap_remove(parent) }
+  turn
 }
 
 // The levels directly under this one, or the top levels, in the order that they were added.

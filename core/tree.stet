@@ -1,7 +1,10 @@
 // The levels of authority, and which is under which. A person is a level like any other.
 
+part draft
+
 import ./links { Link, Links }
 import ./problem { Problem }
+import ./step { Reason, Refusal, Step }
 
 pub type Tree { links: Links }
   // A level comes after its parent, so none can be its own ancestor.
@@ -22,7 +25,7 @@ pub fn Tree.add(edit self, level: Str, parent: Str?) fails Problem {
 
   if @has(level) { fail :duplicate_level(level) }
   if parent is some(above) { @check(above) }
-  @links.add(level, parent)
+  @links.put(level, parent)
 }
 
 pub fn Tree.has(self, level: Str) -> Bool { @links.has(level) }

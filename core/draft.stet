@@ -1,0 +1,57 @@
+// Takes the steps of a reorganization on paper, so that a refusal or a preview changes nothing.
+
+part of tree
+
+// A tree as it would be after some steps. It holds only what differs, so it costs no pass over
+// everybody.
+pub type Draft { tree: read Tree, moved: Links }
+
+pub fn Tree.draft(self, steps: [Step]) -> Draft fails Refusal {
+  var draft = Draft { tree: self, moved: Links.new() }
+  for at, step in steps {
+    if draft.objection(step) is some(reason) { fail Refusal { step: at + 1, reason } }
+    draft.take_step(step)
+  }
+
+  draft
+}
+
+pub fn Tree.reorganize(edit self, steps: [Step]) fails Refusal {
+  Draft { moved, .. } = @draft(steps)
+  for level in moved.levels() { @links.put(level, moved.parent(level)) }
+}
+
+fn Draft.has(self, level: Str) -> Bool { @tree.has(level) }
+
+fn Draft.parent(self, level: Str) -> Str? {
+  if @moved.has(level) { @moved.parent(level) } else { @tree.parent(level) }
+}
+
+// The levels from the top down to this one, which is the last.
+pub fn Draft.chain(self, level: Str) -> List<Text> {
+  var chain = List<Text>(), current = level
+  loop {
+    chain.push(current)
+    current = @parent(current) else break
+  }
+
+  chain.reverse()
+  chain
+}
+
+fn Draft.objection(self, step: Step) -> Reason? {
+  level = step.level()
+  if not @has(level) { return :unknown_level(level) }
+  if step.destination() is some(above) {
+    if not @has(above) { return :unknown_level(above) }
+    if @chain(above).has(level) { return :under_itself(level) }
+  }
+
+  none
+}
+
+fn Draft.take_step(edit self, step: Step) {
+  match step {
+    :move(level, under) => @moved.put(level, under)
+  }
+}

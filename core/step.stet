@@ -1,0 +1,36 @@
+// The steps of a reorganization, and why one may be refused.
+
+pub type Step =
+  | move(level: Text, under: Text?)  // With none, it goes to the top.
+
+// The level that's moved.
+pub fn Step.level(self) -> Str {
+  match self {
+    :move(level, _) => level
+  }
+}
+
+// The level that others are put under, if there is one.
+pub fn Step.destination(self) -> Str? {
+  match self {
+    :move(_, under) => under
+  }
+}
+
+pub type Reason = unknown_level(Text) | under_itself(Text)
+
+// The first step that can't be taken, counted from 1. The reorganization has changed nothing.
+pub data Refusal { step: Int, reason: Reason }
+
+Reason is Shown {
+  fn text(self) -> Text {
+    match self {
+      :unknown_level(name) => "there's no level named \"{name}\""
+      :under_itself(name) => "\"{name}\" would be under itself"
+    }
+  }
+}
+
+Refusal is Shown {
+  fn text(self) -> Text { "step {@step}: {@reason}" }
+}
