@@ -4,10 +4,10 @@ part of tree
 
 // A tree as it would be after some steps. It holds only what differs, so it costs no pass over
 // everybody.
-pub type Draft { tree: read Tree, moved: Links }
+pub type Draft { tree: read Tree, moved: Links, removed: Set<Text> }
 
 pub fn Tree.draft(self, steps: [Step]) -> Draft fails Refusal {
-  var draft = Draft { tree: self, moved: Links.new() }
+  var draft = Draft { tree: self, moved: Links.new(), removed: Set() }
   for at, step in steps {
     if draft.objection(step) is some(reason) { fail Refusal { step: at + 1, reason } }
     draft.take_step(step)
@@ -17,14 +17,22 @@ pub fn Tree.draft(self, steps: [Step]) -> Draft fails Refusal {
 }
 
 pub fn Tree.reorganize(edit self, steps: [Step]) fails Refusal {
-  Draft { moved, .. } = @draft(steps)
+  Draft { moved, removed, .. } = @draft(steps)
   for level in moved.levels() { @links.put(level, moved.parent(level)) }
+  for level in removed { @links.remove(level) }
 }
 
-fn Draft.has(self, level: Str) -> Bool { @tree.has(level) }
+fn Draft.has(self, level: Str) -> Bool { @tree.has(level) and not @removed.has(level) }
 
 fn Draft.parent(self, level: Str) -> Str? {
   if @moved.has(level) { @moved.parent(level) } else { @tree.parent(level) }
+}
+
+// In no particular order.
+fn Draft.children_of(self, parent: Str) -> List<Text> {
+  var stayed = @tree.children_of(parent)
+  stayed.retain(level => not @moved.has(level) and not @removed.has(level))
+  stayed + @moved.children_of(parent)
 }
 
 // The levels from the top down to this one, which is the last.
@@ -47,11 +55,18 @@ fn Draft.objection(self, step: Step) -> Reason? {
     if @chain(above).has(level) { return :under_itself(level) }
   }
 
+  if step is :remove(_) and not @children_of(level).is_empty() { return :has_children(level) }
   none
 }
 
 fn Draft.take_step(edit self, step: Step) {
   match step {
     :move(level, under) => @moved.put(level, under)
+    :remove(level) => @remove(level)
   }
+}
+
+fn Draft.remove(edit self, level: Str) {
+  @moved.remove(level)
+  @removed.add(level)
 }

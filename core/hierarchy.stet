@@ -30,14 +30,14 @@ pub type Hierarchy { tree: Tree, entries: Map<Text, Entry> }
   claim every pub method except [declare] {
     every setting: Text { identical(@declared(setting), (old self).declared(setting)) }
   }
-  // Nothing adds or loses a restriction except the three calls that are meant to.
-  claim every pub method except [apply, restrict, lift] {
+  // Nothing adds or loses a restriction except the four calls that are meant to.
+  claim every pub method except [apply, restrict, lift, reorganize] {
     every setting: Text {
       every rule: Rule { @imposes(setting, rule) == (old self).imposes(setting, rule) }
     }
   }
-  // Nothing changes a preference except the two calls that are meant to.
-  claim every pub method except [prefer, clear_preference] {
+  // Nothing changes a preference except the three calls that are meant to.
+  claim every pub method except [prefer, clear_preference, reorganize] {
     every level: Text {
       every setting: Text { @saved(level, setting) == (old self).saved(level, setting) }
     }

@@ -30,7 +30,7 @@ pub fn Links.put(edit self, level: Str, parent: Str?) {
 }
 
 // Returns the level's turn, if it was here.
-fn Links.remove(edit self, level: Str) -> Turn? {
+pub fn Links.remove(edit self, level: Str) -> ignorable Turn? {
   parent = try @parents.swap_remove(level)
   edit siblings = @children[parent]
   turn = siblings.swap_remove(level)

@@ -46,15 +46,28 @@ spec fn including(own: [Restriction], added: Restriction) -> [Restriction] {
   if own.has(added) { own } else { own + [added] }
 }
 
-pub type Rulebook { by_level: Map<Text, List<Restriction>> }
+pub type Rulebook { by_level: Map<Text, Page>, next_turn: Int }
 
-pub fn Rulebook.new() -> Rulebook { Rulebook { by_level: Map() } }
+// One level's restrictions. Its turn says when it first had one, which the Map's own order doesn't
+// once a level has been forgotten.
+type Page { turn: Int, restrictions: List<Restriction> }
 
-// Every level that has restricted the setting, even if it has since lifted its restrictions.
-pub fn Rulebook.levels(self) -> List<Text> { @by_level.keys() }
+pub fn Rulebook.new() -> Rulebook { Rulebook { by_level: Map(), next_turn: 0 } }
+
+// Every level that has restricted the setting, in the order that they first did, even if it has
+// since lifted its restrictions.
+pub fn Rulebook.levels(self) -> List<Text> {
+  var levels = @by_level.keys()
+  levels.sort_by(level => @by_level[level].turn)
+  levels
+}
+
+pub fn Rulebook.forget(edit self, level: Str) { @by_level.swap_remove(level) }
 
 // A level's own restrictions, in the order that it added them.
-pub fn Rulebook.imposed_by(self, level: Str) -> [Restriction] { @by_level.get(level) else [] }
+pub fn Rulebook.imposed_by(self, level: Str) -> [Restriction] {
+  @by_level.get(level)?.restrictions else []
+}
 
 pub spec fn Rulebook.has(self, rule: Rule) -> Bool { @imposed_by(rule.level).has(rule.restriction) }
 
@@ -123,7 +136,8 @@ pub fn Rulebook.apply(edit self, kind: Kind, level: Str, change: Change) fails P
   }
 
   if change.added() is some(added) { own.push_unique(added) }
-  @by_level[level] = own
+  @by_level.get_or_insert(level, Page { turn: @next_turn, restrictions: [] }).restrictions = own
+  @next_turn += 1
   prove if change.lifted() is some(restriction) {
     (old self).has(Rule { level, restriction }) and not @has(Rule { level, restriction })
   }

@@ -2,11 +2,12 @@
 
 pub type Step =
   | move(level: Text, under: Text?)  // With none, it goes to the top.
+  | remove(Text)
 
-// The level that's moved.
+// The level that's moved or removed.
 pub fn Step.level(self) -> Str {
   match self {
-    :move(level, _) => level
+    :move(level, _) | :remove(level) => level
   }
 }
 
@@ -14,10 +15,19 @@ pub fn Step.level(self) -> Str {
 pub fn Step.destination(self) -> Str? {
   match self {
     :move(_, under) => under
+    :remove(_) => none
   }
 }
 
-pub type Reason = unknown_level(Text) | under_itself(Text)
+// The level that's gone after this step, if there is one.
+pub fn Step.removed(self) -> Str? {
+  match self {
+    :move(_, _) => none
+    :remove(level) => level
+  }
+}
+
+pub type Reason = unknown_level(Text) | under_itself(Text) | has_children(Text)
 
 // The first step that can't be taken, counted from 1. The reorganization has changed nothing.
 pub data Refusal { step: Int, reason: Reason }
@@ -27,6 +37,7 @@ Reason is Shown {
     match self {
       :unknown_level(name) => "there's no level named \"{name}\""
       :under_itself(name) => "\"{name}\" would be under itself"
+      :has_children(name) => "\"{name}\" has levels under it"
     }
   }
 }

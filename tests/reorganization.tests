@@ -84,3 +84,69 @@ test "an unknown name comes before the other reasons, and the first name before 
   expect_refused([:move("Di", under: each("Acme", "Di", "Ed"))], refusal)
   expect_refused([:move("Acme", under: "Di")], refusal)
 }
+
+test "a move that leaves someone with no value is made, and removing them ends the clash" {
+  var org = acme()
+  org.restrict("Cy", "timeout", :at_least(50))
+  org.reorganize([:move("Cy", under: "Finance")])
+  expect org.clashes().map(report => "{report}")
+    == ["timeout at Cy: no value is legal: Finance allows at most 45; Cy requires at least 50"]
+
+  org.reorganize([:remove("Cy")])
+  expect org.clashes() == []
+  org.add_level("Cy", under: "Finance")
+  expect org.resolve("Cy", "timeout").value == :number(30)
+}
+
+test "a removed level is unknown, and its name comes back as a new level" {
+  var org = acme()
+  org.prefer("Ann", "plugins", :list(["vim"]))
+  org.reorganize([:remove("Ann")])
+  expect org.resolve("Ann", "timeout") fails :unknown_level("Ann")
+  expect org.parent_of("Ann") fails :unknown_level("Ann")
+  expect org.add_level("Di", under: "Ann") fails :unknown_level("Ann")
+
+  org.add_level("Ann", under: "Finance")
+  expect org.children_of("Finance") == ["Bob", "Ann"]
+  for setting in ["timeout", "plugins"] { expect org.preference("Ann", setting) is none }
+}
+
+test "a department can be removed once earlier steps have emptied it" {
+  var org = acme()
+  org.reorganize([:move("Ann", under: "Sales"), :remove("Bob"), :remove("Finance")])
+  expect org.children_of("Acme") == ["Sales"]
+}
+
+test "a level can't be removed while anything is under it, even if that has just arrived" {
+  expect_refused([:remove("Finance")], Refusal { step: 1, reason: :has_children("Finance") })
+  expect_refused([:move("Ann", under: "Cy"), :remove("Cy")], Refusal {
+    step: 2,
+    reason: :has_children("Cy"),
+  })
+}
+
+test "a refusal undoes the steps before it" {
+  expect_refused(
+    [:move("Ann", under: "Sales"), :remove("Bob"), :move("Acme", under: "Ann")],
+    Refusal { step: 3, reason: :under_itself("Acme") },
+  )
+}
+
+test "a step can't name a level that an earlier one removed" {
+  steps: List<Step> = [:move("Bob", under: "Sales"), :move("Ann", under: "Bob"), :remove("Bob")]
+  expect_refused([:remove("Bob"), steps[each(0..steps.size)]], Refusal {
+    step: 2,
+    reason: :unknown_level("Bob"),
+  })
+}
+
+test "a leaver doesn't reorder the others, in the chart, in a preview or in the clashes" {
+  var org = acme()
+  for person in ["Di", "Ed", "Flo"] { org.add_level(person, under: "Finance") }
+  for person in ["Bob", "Ed", "Di", "Flo"] { org.restrict(person, "timeout", :at_least(50)) }
+  org.reorganize([:remove("Bob")])
+  expect org.children_of("Finance") == ["Ann", "Di", "Ed", "Flo"]
+  expect org.preview("Finance", "timeout", :lift(:at_most(45))).map(impact => impact.level)
+    == ["Ann", "Di", "Ed", "Flo"]
+  expect org.clashes().map(report => report.level) == ["Ed", "Di", "Flo"]
+}
