@@ -63,6 +63,10 @@ fn Draft.take_step(edit self, step: Step) {
   match step {
     :move(level, under) => @moved.put(level, under)
     :remove(level) => @remove(level)
+    :merge(level, into) => {
+      for child in @children_of(level) { @moved.put(child, into) }
+      @remove(level)
+    }
   }
 }
 

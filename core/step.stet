@@ -3,11 +3,12 @@
 pub type Step =
   | move(level: Text, under: Text?)  // With none, it goes to the top.
   | remove(Text)
+  | merge(level: Text, into: Text)  // What's directly under it moves, and then it's removed.
 
-// The level that's moved or removed.
+// The level that's moved, removed or merged away.
 pub fn Step.level(self) -> Str {
   match self {
-    :move(level, _) | :remove(level) => level
+    :move(level, _) | :remove(level) | :merge(level, _) => level
   }
 }
 
@@ -16,6 +17,7 @@ pub fn Step.destination(self) -> Str? {
   match self {
     :move(_, under) => under
     :remove(_) => none
+    :merge(_, into) => into
   }
 }
 
@@ -23,7 +25,7 @@ pub fn Step.destination(self) -> Str? {
 pub fn Step.removed(self) -> Str? {
   match self {
     :move(_, _) => none
-    :remove(level) => level
+    :remove(level) | :merge(level, _) => level
   }
 }
 

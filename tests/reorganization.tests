@@ -1,4 +1,4 @@
-import limits { Hierarchy, Refusal, Setting, Step }
+import limits { Hierarchy, Refusal, Rule, Setting, Step }
 
 fn acme() -> Hierarchy {
   var org = Hierarchy.new()
@@ -149,4 +149,37 @@ test "a leaver doesn't reorder the others, in the chart, in a preview or in the 
   expect org.preview("Finance", "timeout", :lift(:at_most(45))).map(impact => impact.level)
     == ["Ann", "Di", "Ed", "Flo"]
   expect org.clashes().map(report => report.level) == ["Ed", "Di", "Flo"]
+}
+
+test "a merge hands over the people, and not the restrictions" {
+  var org = acme()
+  org.reorganize([:merge("Finance", into: "Sales")])
+  expect org.children_of("Sales") == ["Ann", "Bob", "Cy"]
+  expect org.resolve("Finance", "timeout") fails :unknown_level("Finance")
+
+  org.add_level("Finance", under: "Acme")
+  expect org.children_of("Finance") == []
+  expect org.rules("Finance", "timeout") == [Rule { level: "Acme", restriction: :at_most(60) }]
+  expect org.rules("Finance", "plugins") == []
+  expect org.children_of("Acme") == ["Sales", "Finance"]
+}
+
+test "a merge takes those who have just arrived, and not those who have just left" {
+  var org = acme()
+  org.reorganize([
+    :move("Cy", under: "Finance"),
+    :move("Ann", under: none),
+    :merge("Finance", into: "Sales"),
+    :merge("Sales", into: "Acme"),
+  ])
+
+  expect org.children_of("Acme") == ["Bob", "Cy"] and org.top_levels() == ["Acme", "Ann"]
+}
+
+test "a level can't be merged into itself or into anything below it, even if it's empty" {
+  for (level, into) in [("Acme", "Sales"), ("Sales", "Sales"), ("Acme", "Cy"), ("Cy", "Cy")] {
+    expect_refused([:merge(level, into)], Refusal { step: 1, reason: :under_itself(level) })
+  }
+
+  expect_refused([:merge("Cy", into: "Di")], Refusal { step: 1, reason: :unknown_level("Di") })
 }
