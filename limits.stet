@@ -42,6 +42,7 @@ pub type Resolution = resolution.Resolution
 pub type Adjustment = resolution.Adjustment
 pub type ClashReport = hierarchy.ClashReport
 pub type Impact = hierarchy.Impact
+pub type SettingImpact = hierarchy.SettingImpact
 pub type Outcome = hierarchy.Outcome
 
 // The legal values, as `Limits.allowed` describes them.

@@ -22,6 +22,14 @@ pub fn Tree.reorganize(edit self, steps: [Step]) fails Refusal {
   for level in removed { @links.remove(level) }
 }
 
+// The levels that would be moved or taken along, and not removed, in the order that they were
+// added.
+pub fn Draft.displaced(self) -> List<Link> {
+  var links = @tree.branches(Set.of(@moved.levels()))
+  links.retain(link => @has(link.level))
+  links
+}
+
 fn Draft.has(self, level: Str) -> Bool { @tree.has(level) and not @removed.has(level) }
 
 fn Draft.parent(self, level: Str) -> Str? {

@@ -48,8 +48,11 @@ pub fn Links.children_of(self, parent: Str?) -> List<Text> {
 
 // These levels and all that are under them, once each, in the order that they were added.
 pub fn Links.branches(self, tops: Set<Text>) -> List<Link> {
+  from self
+
   var found = List<Link>()
-  for level in tops {
+  for top in tops {
+    level: Str = @parents.key_at(@parents.position(top) else never)
     parent = @parent(level)
     found.push(Link { level, parent, turn: @children[parent][level] })
   }

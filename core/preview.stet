@@ -50,8 +50,7 @@ pub fn Hierarchy.preview(self, level: Str, setting: Str, change: Change) -> List
 
   var survey = Survey { tree: @tree, setting: entry.setting, current: entry.rulebook, proposed }
   var impacts = List<Impact>()
-  tops = Set<Text>.of([level])
-  branch = @tree.branches(tops)
+  branch = @tree.branches(Set<Text>.of([level]))
   for at, link in branch {
     invariant identical(survey.tree, @tree) and identical(survey.setting, entry.setting)
     invariant identical(survey.current, entry.rulebook) and identical(survey.proposed, proposed)

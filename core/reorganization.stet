@@ -1,4 +1,4 @@
-// Changes who is under whom.
+// Changes who is under whom, and works out who that would affect.
 
 part of hierarchy
 
@@ -15,4 +15,95 @@ pub fn Hierarchy.reorganize(edit self, steps: [Step]) fails Refusal {
 fn Entry.forget(edit self, level: Str) {
   @rulebook.forget(level)
   @preferences.swap_remove(level)
+}
+
+// An Impact, and the setting that it's on.
+pub data SettingImpact {
+  setting: Text,
+  level: Text,
+  before: Frozen<Outcome>,
+  after: Frozen<Outcome>,
+}
+
+SettingImpact is Shown {
+  fn text(self) -> Text {
+    "{@setting} at {Impact { level: @level, before: @before, after: @after }}"
+  }
+}
+
+// Lists the values that `reorganize` would alter, by setting in the order that they were declared,
+// and then by level in the order that they were added. It fails just as `reorganize` would.
+pub fn Hierarchy.preview_reorganization(self, steps: [Step]) -> List<SettingImpact> fails Refusal {
+  draft = @tree.draft(steps)
+  displaced = draft.displaced()
+  var impacts = List<SettingImpact>()
+  for setting, entry in @entries {
+    var explainer = Explainer { entry }
+    for link in displaced {
+      level = link.level
+      if explainer.shift(@tree.chain(level), draft.chain(level)) is some(Shift { before, after }) {
+        impacts.push(SettingImpact { setting, level, before, after })
+      }
+    }
+  }
+
+  impacts
+}
+
+// All that decides a level's outcome: the levels whose restrictions bind it, and what it wants.
+type Standing { sources: List<Text>, wanted: read Value, has_own_rules: Bool }
+
+fn Entry.standing(self, chain: [Text]) -> Standing {
+  sources = chain.filter(level => not @rulebook.imposed_by(level).is_empty())
+  Standing { wanted: @wanted_along(chain), has_own_rules: sources.last() == chain.last(), sources }
+}
+
+// Resolves one setting for many levels, wherever they stand. A Survey keeps the two sides together,
+// but here people may go from any department to any other, and there would be a cohort for each
+// pair.
+type Explainer { entry: read Entry, groups: Map<List<Text>, Group> = Map() }
+
+// Levels that are bound by the same rules, so those that want the same value share one Outcome.
+type Group { combined: Combined, outcomes: Map<Value, Frozen<Outcome>> = Map() }
+
+// Returns none if a level has the same value at the end of either chain.
+fn Explainer.shift(edit self, from: [Text], to: [Text]) -> Shift? {
+  entry = @entry
+  (was, now) = (entry.standing(from), entry.standing(to))
+  if was.sources == now.sources and was.wanted == now.wanted { return none }
+
+  (before, after) = (@outcome(was), @outcome(now))
+  if before.value() == after.value() { return none }
+
+  // Only what the preview will hold anyway is kept, so those who aren't affected cost no memory.
+  @keep(was, before)
+  @keep(now, after)
+  Shift { before, after }
+}
+
+fn Explainer.outcome(edit self, standing: Standing) -> Frozen<Outcome> {
+  // Limits aren't kept until someone inherits them, or each person's own would fill the memory.
+  if standing.has_own_rules {
+    return @entry.combine(standing.sources).share(standing.wanted)
+  }
+
+  if not @groups.has(standing.sources) {
+    @groups[standing.sources] = Group { combined: @entry.combine(standing.sources) }
+  }
+
+  group = @groups[standing.sources]
+  group.outcomes.get(standing.wanted) else group.combined.share(standing.wanted)
+}
+
+fn Explainer.keep(edit self, standing: Standing, outcome: Frozen<Outcome>) {
+  edit group = @groups.get(standing.sources) else return
+  group.outcomes[standing.wanted] = outcome
+}
+
+fn Entry.combine(self, sources: [Text]) -> Combined {
+  Combined.of(@setting, @rulebook.rules_along(sources))
+}
+
+fn Combined.share(self, wanted: Value) -> Frozen<Outcome> {
+  Frozen.of(@outcome(wanted)) catch _ { never }  // What's saved is of the setting's kind.
 }

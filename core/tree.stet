@@ -66,6 +66,7 @@ pub fn Tree.chain(self, level: Str) -> List<Text> {
 // These levels and all that are under them, in the order that they were added, each with its
 // parent.
 pub fn Tree.branches(self, tops: Set<Text>) -> List<Link> {
+  from self
   claim every level: Text {
     result.any(link => link.level == level) == tops.any(top => @is_within(level, top))
   }

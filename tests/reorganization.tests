@@ -30,8 +30,13 @@ fn answers(org: Hierarchy) -> List<Text> {
   lines
 }
 
+fn preview(org: Hierarchy, steps: [Step]) -> List<Text> {
+  org.preview_reorganization(steps).map(impact => "{impact}")
+}
+
 fn expect_refused(steps: [Step], refusal: Refusal) {
   var org = acme()
+  expect org.preview_reorganization(steps) fails found and found == refusal
   expect org.reorganize(steps) fails found and found == refusal
   expect answers(org) == answers(acme())
 }
@@ -182,4 +187,64 @@ test "a level can't be merged into itself or into anything below it, even if it'
   }
 
   expect_refused([:merge("Cy", into: "Di")], Refusal { step: 1, reason: :unknown_level("Di") })
+}
+
+test "a transfer's preview has each setting, with the outcomes before and after" {
+  org = acme()
+  transfer = Step.move("Ann", under: "Sales")
+  expect preview(org, [transfer]) == [
+    "timeout at Ann: 45 -> 60 (90 became 60 because Acme allows at most 60)",
+    "plugins at Ann: [audit] -> []",
+  ]
+
+  expect org.preview_reorganization([transfer]).map(impact => "{impact.before}")
+    == ["timeout", "plugins"].map(setting => "{org.resolve("Ann", setting)}")
+  expect answers(org) == answers(acme())
+}
+
+test "a preview reaches those who are taken along, unless their value stays" {
+  expect preview(acme(), [:move("Finance", under: "Sales")]) == [
+    "timeout at Finance: 30 -> 45 (50 became 45 because Finance allows at most 45)",
+    "timeout at Bob: 30 -> 45 (50 became 45 because Finance allows at most 45)",
+  ]
+}
+
+test "a merge's preview leaves out the level that goes" {
+  expect preview(acme(), [:merge("Finance", into: "Sales")]) == [
+    "timeout at Ann: 45 -> 60 (90 became 60 because Acme allows at most 60)",
+    "timeout at Bob: 30 -> 50",
+    "plugins at Ann: [audit] -> []",
+    "plugins at Bob: [audit] -> []",
+  ]
+}
+
+test "a preview shows a value that's lost to a clash, and one that comes back" {
+  var org = acme()
+  org.restrict("Cy", "timeout", :at_least(50))
+  expect preview(org, [:move("Cy", under: "Finance")]) == [
+    "timeout at Cy: 50 -> no value is legal: Finance allows at most 45; Cy requires at least 50",
+    "plugins at Cy: [] -> [audit] ([] became [audit] because Finance requires the members [audit])",
+  ]
+
+  org.reorganize([:move("Cy", under: "Finance")])
+  expect preview(org, [:move("Cy", under: "Sales")])
+    == ["timeout at Cy: no value -> 50", "plugins at Cy: [audit] -> []"]
+}
+
+test "a preview compares now with the end of the last step" {
+  transfer = Step.move("Ann", under: "Sales")
+  expect preview(acme(), []) == []
+  expect preview(acme(), [transfer, :move("Ann", under: "Finance")]) == []
+  expect preview(acme(), [transfer, :remove("Bob"), :remove("Finance")])
+    == preview(acme(), [transfer])
+  expect preview(acme(), [:move("Finance", under: "Sales"), :remove("Bob")]).size == 1
+}
+
+test "a preview keeps the order that levels were added in, whoever ends up on top" {
+  expect preview(acme(), [:move("Ann", under: none), :move("Finance", under: "Ann")]) == [
+    "timeout at Finance: 30 -> 45 (90 became 45 because Finance allows at most 45)",
+    "timeout at Ann: 45 -> 90",
+    "timeout at Bob: 30 -> 45 (90 became 45 because Finance allows at most 45)",
+    "plugins at Ann: [audit] -> []",
+  ]
 }
