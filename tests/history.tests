@@ -1,12 +1,13 @@
 // Runs a Hierarchy and a plain model of one through the same generated history.
 
 import limits {
-  Change, Clash, ClashReport, Hierarchy, Impact, Outcome, Problem, Resolution, Restriction, Rule,
-  Value,
+  Change, Clash, ClashReport, Hierarchy, Impact, Outcome, Problem, Refusal, Resolution, Restriction,
+  Rule, SettingImpact, Step, Value,
 }
+import ./chart { Chart, Row }
 import ./model { Letter, RestrictionSeed, Shape, ValueSeed, World }
 
-// A level is under those that its name starts with. There are two separate organizations.
+// At first, a level is under those that its name starts with. There are two separate organizations.
 const first_levels: List<Text> = ["a", "aa", "ab", "b", "aaa", "aba", "aab", "ba", "aaaa"]
 
 // Picks one of the levels, settings or rules that there are.
@@ -23,11 +24,26 @@ type Action =
   | clear
   | add_level(Letter, is_at_top: Bool)
   | declare(Letter, World)
+  | reorganize(List<StepSeed>, skips_refused: Bool)  // Most long lists would be refused.
   | blunder(Mistake, RestrictionSeed)
 
 type Mistake = unknown_level | unknown_setting | wrong_kind | unknown_option | unknown_rule | move
 
-type Step { level: Pick, setting: Pick, action: Action }
+type StepKind = move | promote | remove | merge
+
+type StepSeed { kind: StepKind, level: Pick, destination: Pick }
+
+fn StepSeed.step(self, names: [Text]) -> Step {
+  (level, destination) = (names[@level % names.size], names[@destination % names.size])
+  match @kind {
+    :move => :move(level, under: destination)
+    :promote => :move(level, under: none)
+    :remove => :remove(level)
+    :merge => :merge(level, into: destination)
+  }
+}
+
+type Event { level: Pick, setting: Pick, action: Action }
 
 // All that the model knows of one setting.
 type Book {
@@ -35,19 +51,20 @@ type Book {
   world: World,
   rules: List<Rule> = [],
   preferences: Map<Text, Value> = Map(),
+  restricted_by: List<Text> = [],  // In the order that they first did.
 }
 
-fn Book.rules_for(self, level: Str) -> List<Rule> {
-  @rules.filter(rule => level.starts_with(rule.level)).sorted_by(rule => rule.level.size)
+fn Book.rules_for(self, path: [Text]) -> List<Rule> {
+  path.flat_map(level => @rules.filter(rule => rule.level == level))
 }
 
-fn Book.resolve(self, level: Str) -> Resolution? {
+fn Book.resolve(self, path: [Text]) -> Resolution? {
   var wanted = @world.value(@world.default)
-  for size in 1..=level.size {
-    if @preferences.get(level[..size]) is some(preference) { wanted = preference }
+  for level in path {
+    if @preferences.get(level) is some(preference) { wanted = preference }
   }
 
-  @world.resolve(@rules_for(level), wanted)
+  @world.resolve(@rules_for(path), wanted)
 }
 
 fn Book.pick_rule(self, pick: Pick) -> Rule? {
@@ -55,12 +72,15 @@ fn Book.pick_rule(self, pick: Pick) -> Rule? {
 }
 
 // The real hierarchy, beside its model.
-type Run { org: Hierarchy, levels: List<Text> = [], books: List<Book> = [] }
+type Run { org: Hierarchy, chart: Chart = Chart {}, books: List<Book> = [] }
 
 fn Run.new(worlds: [World]) -> Run {
   var run = Run { org: Hierarchy.new() }
   for at, world in worlds { run.declare(Letter.all[at].name, world) }
-  for level in first_levels { run.add_level(level) }
+  for level in first_levels {
+    run.add_level(level, under: if level.size > 1 { level[..level.size - 1] } else { none })
+  }
+
   run
 }
 
@@ -74,36 +94,87 @@ fn Run.declare(edit self, name: Str, world: World) {
   @books.push(Book { name, world })
 }
 
-fn Run.add_level(edit self, level: Str) {
-  under = if level.size > 1 { level[..level.size - 1] } else { none }
-  if @levels.has(level) {
+fn Run.add_level(edit self, level: Str, under: Str?) {
+  if @chart.levels().has(level) {
     expect @org.add_level(level, under) fails :duplicate_level(named) and named == level
     return
   }
 
   @org.add_level(level, under)
-  @levels.push(level)
+  @chart.rows.push(Row { level, parent: under })
 }
 
-fn Run.take_step(edit self, step: Step) {
-  level = @levels[step.level % @levels.size]
-  edit book = @books[step.setting % @books.size]
-  match step.action {
+fn Run.reorganize(edit self, steps: [Step]) {
+  var chart = copy @chart
+  for at, step in steps {
+    chart.take_step(step) catch reason {
+      refusal = Refusal { step: at + 1, reason }
+      expect @org.preview_reorganization(steps) fails found and found == refusal
+      expect @org.reorganize(steps) fails found and found == refusal
+      return
+    }
+  }
+
+  earlier = copy @org
+  @org.reorganize(steps)
+  remaining = chart.levels()
+  for gone in @chart.levels().filter(level => not remaining.has(level)) {
+    for book in @books {
+      value = book.world.value(book.world.default)
+      expect_unknown(edit @org, gone, book.name, value, :unknown_level(gone))
+    }
+  }
+
+  @chart = chart
+  for edit book in @books {
+    book.rules.retain(rule => remaining.has(rule.level))
+    book.preferences.retain((level, _) => remaining.has(level))
+    book.restricted_by.retain(level => remaining.has(level))
+  }
+
+  impacts = @books.flat_map(book => remaining.map(level => SettingImpact {
+    setting: book.name,
+    level,
+    before: Frozen.of(outcome(earlier, level, book.name)),
+    after: Frozen.of(outcome(@org, level, book.name)),
+  }))
+
+  expect earlier.preview_reorganization(steps)
+    == impacts.filter(impact => impact.before.value() != impact.after.value())
+}
+
+fn without_refused(chart: Chart, steps: [Step]) -> List<Step> {
+  var trial = copy chart, accepted = List<Step>()
+  for step in steps {
+    trial.take_step(step) catch _ { continue }
+    accepted.push(step)
+  }
+
+  accepted
+}
+
+fn Run.play(edit self, event: Event) {
+  if @chart.rows.is_empty() { @add_level("a", under: none) }
+  levels = @chart.levels()
+  level = levels[event.level % levels.size]
+  edit book = @books[event.setting % @books.size]
+  match event.action {
     :restrict(seed, route) => {
       restriction = book.world.restriction(seed)
       book.rules.push_unique(Rule { level, restriction })
-      change_as_previewed(edit @org, @levels, level, book.name, :add(restriction), route)
+      book.restricted_by.push_unique(level)
+      change_as_previewed(edit @org, levels, level, book.name, :add(restriction), route)
     }
     :lift(pick, route) => if book.pick_rule(pick) is some(rule) {
       book.rules.retain(other => other != rule)
-      change_as_previewed(edit @org, @levels, rule.level, book.name, :lift(rule.restriction), route)
+      change_as_previewed(edit @org, levels, rule.level, book.name, :lift(rule.restriction), route)
     }
     :replace(pick, seed) => if book.pick_rule(pick) is some(rule) {
       restriction = seed.map(other => book.world.restriction(other)) else rule.restriction
       book.rules.push_unique(Rule { level: rule.level, restriction })
       if restriction != rule.restriction { book.rules.retain(other => other != rule) }
       change = Change.replace(rule.restriction, restriction)
-      change_as_previewed(edit @org, @levels, rule.level, book.name, change, :apply)
+      change_as_previewed(edit @org, levels, rule.level, book.name, change, :apply)
     }
     :prefer(seed) => {
       @org.prefer(level, book.name, book.world.value(seed))
@@ -113,9 +184,16 @@ fn Run.take_step(edit self, step: Step) {
       @org.clear_preference(level, book.name)
       book.preferences.swap_remove(level)
     }
-    :add_level(letter, is_at_top) =>
-      @add_level(if is_at_top { "{letter}" } else { "{level}{letter}" })
+    :add_level(letter, is_at_top) => if is_at_top {
+      @add_level("{letter}", none)
+    } else {
+      @add_level("{level}{letter}", level)
+    }
     :declare(letter, world) => @declare(letter.name, world)
+    :reorganize(seeds, skips_refused) => {
+      steps = seeds.map(seed => seed.step(levels + ["nobody"]))
+      @reorganize(if skips_refused { without_refused(@chart, steps) } else { steps })
+    }
     :blunder(mistake, seed) => blunder(edit @org, book, level, mistake, seed)
   }
 }
@@ -221,16 +299,24 @@ fn change_as_previewed(
 }
 
 fn Run.expect_agreement(self) {
+  expect @org.top_levels() == @chart.children(none)
+  for level in @chart.levels() {
+    expect @org.parent_of(level) == @chart.parent(level)
+    expect @org.children_of(level) == @chart.children(level)
+  }
+
   var expected = List<ClashReport>()
   for book in @books {
-    for level in @levels {
+    // Those who have restrictions go first, so that the clashes are found in their order.
+    for level in Set.of(book.restricted_by + @chart.levels()).keys() {
+      path = @chart.path(level)
       expect @org.preference(level, book.name) == book.preferences.get(level)
-      expect @org.rules(level, book.name) == book.rules_for(level)
+      expect @org.rules(level, book.name) == book.rules_for(path)
       match outcome(@org, level, book.name) {
-        :resolved(resolution) => expect resolution == book.resolve(level)
+        :resolved(resolution) => expect resolution == book.resolve(path)
         :clash(clash) => {
-          book.world.expect_fair_blame(clash.rules, book.rules_for(level))
-          starts_here = book.resolve(level[..level.size - 1]) is not none
+          book.world.expect_fair_blame(clash.rules, book.rules_for(path))
+          starts_here = book.resolve(path[..path.size - 1]) is not none
           if starts_here {
             expected.push(ClashReport { setting: book.name, level, clash: clash.value })
           }
@@ -239,14 +325,30 @@ fn Run.expect_agreement(self) {
     }
   }
 
-  reports = @org.clashes()
-  expect reports.size == expected.size and expected.all(report => reports.has(report))
+  expect @org.clashes() == expected
 }
 
-test "a hierarchy and its previews agree with the model" (worlds: [World; 2], steps: List<Step>) {
+test "a hierarchy and its previews agree with the model" (worlds: [World; 2], events: List<Event>) {
   var run = Run.new(worlds)
-  for step in steps {
-    run.take_step(step)
+  for event in events {
+    run.play(event)
     run.expect_agreement()
   }
+}
+
+// A long history seldom has many rules left by the time that it reorganizes.
+test "a hierarchy that's full of rules and wishes is reorganized as the model is" (
+  worlds: [World; 2],
+  rules: [(Pick, RestrictionSeed); 8],
+  wishes: [(Pick, ValueSeed); 6],
+  seeds: [StepSeed; 4],
+) {
+  var run = Run.new(worlds)
+  for setting, (level, seed) in rules {
+    run.play(Event { level, setting, action: :restrict(seed, :apply) })
+  }
+
+  for setting, (level, seed) in wishes { run.play(Event { level, setting, action: :prefer(seed) }) }
+  run.play(Event { level: 0, setting: 0, action: :reorganize(seeds, skips_refused: true) })
+  run.expect_agreement()
 }
