@@ -1,6 +1,6 @@
 // Times the package on a wide organization, a deep chain and long lists.
 
-import limits { Hierarchy, Setting }
+import limits { Hierarchy, Setting, Step }
 
 const people = 1_000_000
 const departments = 1_000
@@ -38,6 +38,17 @@ fn wide() {
     "affected in one department",
     () => org.preview("department 0", "timeout", :add(:at_most(60))).size,
   )
+
+  org.add_level("owner", under: none)
+  org.restrict("owner", "timeout", :at_most(60))
+  timed("affected by a takeover", () => org.preview_reorganization([:move("top", "owner")]).size)
+  timed("departments left by merges", () => {
+    org.reorganize(List.filled_by(departments / 2, at => {
+      Step.merge("department {2 * at}", into: "department {2 * at + 1}")
+    }))
+
+    org.children_of("top").size
+  })
 }
 
 fn deep() {

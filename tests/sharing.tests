@@ -1,7 +1,7 @@
 // A preview takes a small, fixed amount of memory for each person who wants what someone else does
 // and is bound by the same rules, whatever makes their explanation long.
 
-import limits { Change, Hierarchy, Restriction, Setting, Value }
+import limits { Change, Hierarchy, Restriction, Setting, Step, Value }
 import tasks
 
 const people = 2_000
@@ -96,4 +96,42 @@ test "a preview keeps nothing of those it doesn't affect, even if no two are ali
   for person in names(people) { org.prefer(person, "setting", :list([person, "vpn"])) }
   change = Change.add(story.last)
   expect tasks.isolated(limits: budget, () => org.preview("acme", "setting", change).size) == 3
+}
+
+fn count_affected(org: Hierarchy, steps: [Step]) -> Int {
+  tasks.isolated(limits: budget, () => {
+    org.preview_reorganization(steps).count(impact => impact.level.starts_with("item"))
+  })
+}
+
+test "people who are alike cost a reorganization's preview little, on their way in or out" {
+  set_time_limit(120s)
+  story = Story.new(each(Length.all))
+  var org = story.org(each(Wish.all), ["acme"])
+  org.add_level("division", under: "acme")
+  is_clash = each(false, true)
+  org.restrict("division", "setting", if is_clash { :force(story.wishes[0]) } else { story.last })
+
+  joining: List<Step> = [:move("sales", under: "division"), :move("legal", under: "division")]
+  expect count_affected(org, joining) == people
+  org.reorganize(joining)
+  expect count_affected(org, [:merge("division", into: "acme")]) == people
+}
+
+test "people who were each at the top, under no rules, share their explanations too" {
+  set_time_limit(120s)
+  var org = Story.new(:long_wish).org(:default, ["acme"])
+  org.reorganize(names(people).map(person => Step.move(person, under: none)))
+  expect count_affected(org, names(people).map(person => Step.move(person, under: "acme")))
+    == people
+}
+
+test "a reorganization's preview keeps nothing of those it doesn't affect" {
+  set_time_limit(120s)
+  story = Story.new(:many_members)
+  var org = story.org(:default, ["acme"])
+  for person in names(people) { org.prefer(person, "setting", :list([person, "vpn"])) }
+  org.add_level("globex", under: none)
+  org.restrict("globex", "setting", story.last)
+  expect count_affected(org, [:move("acme", under: "globex")]) == 0
 }
