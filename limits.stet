@@ -5,6 +5,7 @@ pub module
 must only panic explicitly
 
 import ./core/allowed
+import ./core/chart
 import ./core/clash
 import ./core/combined
 import ./core/hierarchy
@@ -58,3 +59,6 @@ pub type Clash = clash.Clash
 pub type Problem = problem.Problem
 pub type Refusal = step.Refusal
 pub type Reason = step.Reason
+
+// Who is under whom, as the claims about a reorganization describe it.
+pub type Chart = chart.Chart

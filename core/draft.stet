@@ -4,11 +4,33 @@ part of tree
 
 // A tree as it would be after some steps. It holds only what differs, so it costs no pass over
 // everybody.
-pub type Draft { tree: read Tree, moved: Links, removed: Set<Text> }
+pub type Draft {
+  pub readonly tree: read Tree,
+  moved: Links,
+  removed: Set<Text>,
+  pub readonly chart: ProofOnly<Chart>,
+}
+  claim every level: Text {
+    @chart.has(level) == (@tree.has(level) and not @removed.has(level))
+      and if @moved.has(level) {
+        @chart.has(level) and @chart.parent(level) == @moved.parent(level)
+      } else if @chart.has(level) {
+        @chart.parent(level) == @tree.parent(level)
+      }
+  }
 
 pub fn Tree.draft(self, steps: [Step]) -> Draft fails Refusal {
-  var draft = Draft { tree: self, moved: Links.new(), removed: Set() }
+  claim succeeds == @chart.accepts(steps)
+  claim if fails refusal { @chart.refuses(steps, refusal) }
+  claim if succeeds {
+    identical(result.tree, self) and identical(result.chart, @chart.after(steps))
+  }
+
+  var draft = Draft { tree: self, moved: Links.new(), removed: Set(), chart: @chart }
   for at, step in steps {
+    invariant identical(draft.tree, self) and identical(draft.chart, @chart.after(steps[..at]))
+    invariant @chart.accepts(steps[..at])
+
     if draft.objection(step) is some(reason) { fail Refusal { step: at + 1, reason } }
     draft.take_step(step)
   }
@@ -17,15 +39,37 @@ pub fn Tree.draft(self, steps: [Step]) -> Draft fails Refusal {
 }
 
 pub fn Tree.reorganize(edit self, steps: [Step]) fails Refusal {
-  Draft { moved, removed, .. } = @draft(steps)
-  for level in moved.levels() { @links.put(level, moved.parent(level)) }
-  for level in removed { @links.remove(level) }
+  claim succeeds == (old @chart).accepts(steps)
+  claim if fails refusal {
+    (old @chart).refuses(steps, refusal) and identical(self, old self)
+  }
+
+  claim if succeeds { identical(@chart, (old @chart).after(steps)) }
+
+  Draft { moved, removed, chart, .. } = @draft(steps)
+  @links.put_all(moved)
+  @links.remove_all(removed)
+  @chart = chart
 }
 
 // The levels that would be moved or taken along, and not removed, in the order that they were
 // added.
 pub fn Draft.displaced(self) -> List<Link> {
+  claim are_distinct(result)
+  claim every link in result { @chart.has(link.level) and @tree.has(link.level) }
+
+  // Everyone else stays under the same levels.
+  claim every level: Text {
+    if @chart.has(level) and not lists(result, level) { @chart.path(level) == @tree.path(level) }
+  }
+
   var links = @tree.branches(Set.of(@moved.levels()))
+  prove every level: Text {
+    if @chart.has(level) and not lists(links, level) { @chart.path(level) == @tree.path(level) }
+  } by {
+    others_stay(self, level)
+  }
+
   links.retain(link => @has(link.level))
   links
 }
@@ -38,6 +82,8 @@ fn Draft.parent(self, level: Str) -> Str? {
 
 // In no particular order.
 fn Draft.children_of(self, parent: Str) -> List<Text> {
+  claim every level: Text { result.has(level) == (@chart.parent(level) == parent) }
+
   var stayed = @tree.children_of(parent)
   stayed.retain(level => not @moved.has(level) and not @removed.has(level))
   stayed + @moved.children_of(parent)
@@ -45,8 +91,20 @@ fn Draft.children_of(self, parent: Str) -> List<Text> {
 
 // The levels from the top down to this one, which is the last.
 pub fn Draft.chain(self, level: Str) -> List<Text> {
+  proved require @chart.has(level)
+  claim terminates
+  claim result == @chart.path(level)
+  claim every other: Text { result.has(other) == @chart.is_within(level, other) }
+
   var chain = List<Text>(), current = level
   loop {
+    decreases @chart.rank(current) + 1
+    invariant @chart.has(current)
+    invariant @chart.path(level) == @chart.path(current) + chain.reversed()
+    invariant every other: Text {
+      @chart.is_within(level, other) == (chain.has(other) or @chart.is_within(current, other))
+    }
+
     chain.push(current)
     current = @parent(current) else break
   }
@@ -56,6 +114,8 @@ pub fn Draft.chain(self, level: Str) -> List<Text> {
 }
 
 fn Draft.objection(self, step: Step) -> Reason? {
+  claim result == @chart.objection(step)
+
   level = step.level()
   if not @has(level) { return :unknown_level(level) }
   if step.destination() is some(above) {
@@ -68,17 +128,42 @@ fn Draft.objection(self, step: Step) -> Reason? {
 }
 
 fn Draft.take_step(edit self, step: Step) {
+  proved require @chart.objection(step) is none
+  claim identical(@chart, (old @chart).after_step(step)) and identical(@tree, old @tree)
+
   match step {
     :move(level, under) => @moved.put(level, under)
-    :remove(level) => @remove(level)
+    :remove(_) => {}
     :merge(level, into) => {
-      for child in @children_of(level) { @moved.put(child, into) }
-      @remove(level)
+      children = @children_of(level)
+      for at, child in children {
+        invariant every who: Text {
+          if children[..at].has(who) {
+            @moved.has(who) and @moved.parent(who) == into
+          } else {
+            @moved.agrees_with(old @moved, who)
+          }
+        }
+
+        @moved.put(child, into)
+      }
     }
   }
+
+  if step.removed() is some(level) {
+    @moved.remove(level)
+    @removed.add(level)
+  }
+
+  @chart = proof_only(@chart.after_step(step))
 }
 
-fn Draft.remove(edit self, level: Str) {
-  @moved.remove(level)
-  @removed.add(level)
+proof fn others_stay(draft: Draft, level: Str) {
+  decreases draft.tree.order(level) + 1
+  claim if draft.chart.has(level)
+      and not (any top: Text { draft.moved.has(top) and draft.tree.is_within(level, top) }) {
+    draft.chart.path(level) == draft.tree.path(level)
+  }
+
+  if draft.tree.parent(level) is some(above) { others_stay(draft, above) }
 }

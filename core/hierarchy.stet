@@ -3,6 +3,7 @@
 
 part preview, reorganization, proofs/hierarchy
 
+import ./chart { Chart, loses_only_the_removed }
 import ./clash { Clash, are_contradictory }
 import ./combined { Limits }
 import ./problem { Problem }
@@ -14,11 +15,9 @@ import ./step { Refusal, Step }
 import ./tree { Tree, ancestors_come_first, shares_ancestors }
 
 pub type Hierarchy { tree: Tree, entries: Map<Text, Entry> }
-  // Only a level that's in the tree has restrictions.
+  // Only a level that's in the tree has restrictions or a preference.
   claim every _, entry in @entries {
-    every level: Text {
-      @tree.has(level) or entry.rulebook.imposed_by(level).is_empty()
-    }
+    every level: Text { @tree.has(level) or entry.has_nothing_of(level) }
   }
   // A call that fails has changed nothing.
   claim every pub method {
@@ -397,6 +396,8 @@ pub spec fn Hierarchy.has_level(self, level: Str) -> Bool { @tree.has(level) }
 
 pub spec fn Hierarchy.parent(self, level: Str) -> Str? { @tree.parent(level) }
 
+pub spec fn Hierarchy.chart(self) -> Chart { @tree.chart }
+
 pub spec fn Hierarchy.declared(self, setting: Str) -> Setting? { @entries.get(setting)?.setting }
 
 pub spec fn Hierarchy.is_within(self, level: Str, top: Str) -> Bool { @tree.is_within(level, top) }
@@ -487,6 +488,10 @@ pub spec fn Hierarchy.wanted_by(self, level: Str, setting: Str) -> Value? {
   @wanted_by(above, setting)
 }
 
+spec fn Entry.has_nothing_of(self, level: Str) -> Bool {
+  @rulebook.imposed_by(level).is_empty() and not @preferences.has(level)
+}
+
 spec fn Entry.last_saved(self, chain: [Text]) -> Value {
   last = chain.last() else return @setting.default
   @preferences.get(last) else @last_saved(chain[..chain.size - 1])
@@ -528,4 +533,12 @@ pub proof fn no_clash_is_missed(org: Hierarchy, level: Text, setting: Text) {
   }
 
   if org.parent(level) is some(above) { no_clash_is_missed(org, above, setting) }
+}
+
+pub proof fn nobody_is_under_themselves(org: Hierarchy, level: Text) {
+  claim if org.parent(level) is some(above) {
+    org.has_level(above) and not org.is_within(above, level)
+  }
+
+  if org.parent(level) is some(above) { ancestors_come_first(org.tree, above, level) }
 }

@@ -5,16 +5,46 @@ part of hierarchy
 // Takes the steps in order, or none of them if one is refused. A step is taken even if it leaves
 // someone with no legal value.
 pub fn Hierarchy.reorganize(edit self, steps: [Step]) fails Refusal {
+  claim succeeds == (old self).chart().accepts(steps)
+  claim if fails refusal { (old self).chart().refuses(steps, refusal) }
+  claim if succeeds { identical(@chart(), (old self).chart().after(steps)) }
+
+  // The levels that remain keep their own restrictions and preferences. The others have none, as
+  // the claim on Hierarchy says.
+  claim @keeps_levels_of(old self)
+
+  // Each level gets what `preview_reorganization` works out for it.
+  claim if succeeds { @has_outcomes_foreseen_by(old self) }
+
   @tree.reorganize(steps)
-  for step in steps {
-    level = step.removed() else continue
-    for _, edit entry in @entries { entry.forget(level) }
+  removed: List<Text> = steps.filter_map(step => step.removed())
+  forget(edit @entries, removed)
+
+  proof loses_only_the_removed((old self).chart(), steps)
+  prove every level: Text {
+    @has_level(level) == ((old self).has_level(level) and not removed.has(level))
   }
+
+  prove @keeps_levels_of(old self)
+  proof only_the_chart_differs(self, old self)
 }
 
-fn Entry.forget(edit self, level: Str) {
-  @rulebook.forget(level)
-  @preferences.swap_remove(level)
+fn forget(edit entries: Map<Text, Entry>, levels: [Text]) {
+  claim every setting: Text { entries.has(setting) == (old entries).has(setting) }
+  claim every setting, entry in entries { entry.is_without((old entries)[setting], levels) }
+
+  for _, edit entry in entries { entry.forget(levels) }
+}
+
+fn Entry.forget(edit self, levels: [Text]) {
+  claim @is_without(old self, levels)
+
+  for at, level in levels {
+    invariant @is_without(old self, levels[..at])
+
+    @rulebook.forget(level)
+    @preferences.swap_remove(level)
+  }
 }
 
 // An Impact, and the setting that it's on.
@@ -105,5 +135,48 @@ fn Entry.combine(self, sources: [Text]) -> Combined {
 }
 
 fn Combined.share(self, wanted: Value) -> Frozen<Outcome> {
-  Frozen.of(@outcome(wanted)) catch _ { never }  // What's saved is of the setting's kind.
+  Frozen.of(@outcome(wanted)) catch _ { panic("a saved value is of its setting's kind") }
+}
+
+// The claims are written in these terms.
+
+// What a level would get if the levels were arranged as in this chart, and nothing else were
+// different.
+spec fn Hierarchy.outcome_in(self, chart: Chart, level: Str, setting: Str) -> Outcome? {
+  (try @entries.get(setting)).outcome_along(chart.path(level))
+}
+
+// Whether the settings are the same, and each level has the restrictions and preferences that it
+// has in the other hierarchy.
+pub spec fn Hierarchy.keeps_levels_of(self, other: Hierarchy) -> Bool {
+  every setting: Text {
+    identical(@declared(setting), other.declared(setting)) and every level: Text {
+      if @knows(level, setting) { @entries[setting].agrees_with(other.entries[setting], level) }
+    }
+  }
+}
+
+spec fn Hierarchy.has_outcomes_foreseen_by(self, earlier: Hierarchy) -> Bool {
+  every setting: Text {
+    every level: Text {
+      if @knows(level, setting) {
+        @outcome(level, setting) == earlier.outcome_in(@chart(), level, setting)
+      }
+    }
+  }
+}
+
+spec fn Entry.outcome_along(self, chain: [Text]) -> Outcome? {
+  outcome_of(@setting, @rulebook.along(chain), @last_saved(chain))
+}
+
+spec fn Entry.agrees_with(self, other: Entry, level: Str) -> Bool {
+  @rulebook.imposed_by(level) == other.rulebook.imposed_by(level)
+    and @preferences.get(level) == other.preferences.get(level)
+}
+
+spec fn Entry.is_without(self, earlier: Entry, levels: [Text]) -> Bool {
+  identical(@setting, earlier.setting) and every level: Text {
+    if levels.has(level) { @has_nothing_of(level) } else { @agrees_with(earlier, level) }
+  }
 }

@@ -62,7 +62,13 @@ pub fn Rulebook.levels(self) -> List<Text> {
   levels
 }
 
-pub fn Rulebook.forget(edit self, level: Str) { @by_level.swap_remove(level) }
+pub fn Rulebook.forget(edit self, level: Str) {
+  claim every who: Text {
+    @imposed_by(who) == if who == level { [] } else { (old self).imposed_by(who) }
+  }
+
+  @by_level.swap_remove(level)
+}
 
 // A level's own restrictions, in the order that it added them.
 pub fn Rulebook.imposed_by(self, level: Str) -> [Restriction] {

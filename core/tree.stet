@@ -2,17 +2,20 @@
 
 part draft
 
-import ./links { Link, Links }
+import ./chart { Chart }
+import ./links { Link, Links, are_distinct, lists }
 import ./problem { Problem }
 import ./step { Reason, Refusal, Step }
 
-pub type Tree { links: Links }
-  // A level comes after its parent, so none can be its own ancestor.
+pub type Tree { links: Links, pub readonly chart: ProofOnly<Chart> }
+  // The links are those of a chart, so no level is its own ancestor.
   claim every level: Text {
-    if @links.parent(level) is some(above) { 0 <= @links.order(above) < @links.order(level) }
+    @links.has(level) == @chart.has(level) and @links.parent(level) == @chart.parent(level)
   }
 
-pub fn Tree.new() -> Tree { Tree { links: Links.new() } }
+pub fn Tree.new() -> Tree {
+  Tree { links: Links.new(), chart: proof_only(Chart.empty()) }
+}
 
 pub fn Tree.add(edit self, level: Str, parent: Str?) fails Problem {
   claim succeeds
@@ -26,6 +29,7 @@ pub fn Tree.add(edit self, level: Str, parent: Str?) fails Problem {
   if @has(level) { fail :duplicate_level(level) }
   if parent is some(above) { @check(above) }
   @links.put(level, parent)
+  @chart = proof_only(@chart.with_level(level, parent))
 }
 
 pub fn Tree.has(self, level: Str) -> Bool { @links.has(level) }
@@ -67,33 +71,43 @@ pub fn Tree.chain(self, level: Str) -> List<Text> {
 // parent.
 pub fn Tree.branches(self, tops: Set<Text>) -> List<Link> {
   from self
+  proved require every top in tops { @has(top) }
+  claim are_distinct(result)
+  claim every link in result { @has(link.level) and link.parent == @parent(link.level) }
   claim every level: Text {
-    result.any(link => link.level == level) == tops.any(top => @is_within(level, top))
+    lists(result, level) == any top in tops { @is_within(level, top) }
   }
 
-  claim every link in result { link.parent == @parent(link.level) }
+  found = @links.branches(tops)
+  prove every level: Text {
+    lists(found, level) == any top in tops { @is_within(level, top) }
+  } by {
+    walk_finds_branches(self, tops, found, level)
+  }
 
-  @links.branches(tops)
+  found
 }
 
 // Whether the level is `top` itself, or is anywhere under it.
-pub spec fn Tree.is_within(self, level: Str, top: Str) -> Bool {
-  decreases @order(level) + 1
-
-  level == top or (@parent(level) is some(above) and @is_within(above, top))
-}
+pub spec fn Tree.is_within(self, level: Str, top: Str) -> Bool { @chart.is_within(level, top) }
 
 // The levels from the top down to this one.
-pub spec fn Tree.path(self, level: Str) -> [Text] {
-  decreases @order(level) + 1
-  claim result.size > 0 and result[result.size - 1] == level
+pub spec fn Tree.path(self, level: Str) -> [Text] { @chart.path(level) }
 
-  above = @parent(level) else return [level]
-  @path(above) + [level]
+// It's greater than the parent's, so that a definition or a proof can walk upward.
+pub spec fn Tree.order(self, level: Str) -> Int { @chart.rank(level) }
+
+proof fn walk_finds_branches(tree: Tree, tops: Set<Text>, found: [Link], level: Str) {
+  require every who: Text {
+    lists(found, who)
+      == (tops.has(who) or (tree.parent(who) is some(above) and lists(found, above)))
+  }
+
+  decreases tree.order(level) + 1
+  claim lists(found, level) == any top in tops { tree.is_within(level, top) }
+
+  if tree.parent(level) is some(above) { walk_finds_branches(tree, tops, found, above) }
 }
-
-// A level's position, which is after its parent's, so that a definition or a proof can walk upward.
-pub spec fn Tree.order(self, level: Str) -> Int { @links.order(level) }
 
 pub proof fn shares_ancestors(tree: Tree, lower: Str, upper: Str) {
   decreases tree.order(lower) + 1

@@ -113,3 +113,54 @@ proof fn rules_leave_wishes_alone(a: Hierarchy, b: Hierarchy, level: Str, settin
 
   if a.parent(level) is some(above) { rules_leave_wishes_alone(a, b, above, setting) }
 }
+
+proof fn outcome_follows_path(org: Hierarchy, level: Str, setting: Str) {
+  require org.entries.has(setting)
+  claim org.outcome(level, setting) == org.outcome_in(org.chart(), level, setting)
+
+  closest_is_inherited(org, level, setting)
+  rules_follow_path(org.tree, org.entries[setting].rulebook, level)
+}
+
+proof fn path_decides(a: Entry, b: Entry, chart: Chart, level: Str) {
+  require chart.has(level), identical(a.setting, b.setting)
+  require every who: Text {
+    if chart.has(who) { a.agrees_with(b, who) }
+  }
+
+  decreases chart.rank(level) + 1
+
+  spec path = chart.path(level)
+
+  claim a.rulebook.along(path) == b.rulebook.along(path)
+    and a.last_saved(path) == b.last_saved(path)
+
+  if chart.parent(level) is some(above) { path_decides(a, b, chart, above) }
+}
+
+proof fn only_the_chart_differs(org: Hierarchy, earlier: Hierarchy) {
+  require org.keeps_levels_of(earlier)
+  claim org.has_outcomes_foreseen_by(earlier)
+
+  prove every setting: Text {
+    every level: Text {
+      if org.knows(level, setting) {
+        org.outcome(level, setting) == earlier.outcome_in(org.chart(), level, setting)
+      }
+    }
+  } by {
+    outcome_is_foreseen(org, earlier, level, setting)
+  }
+}
+
+proof fn outcome_is_foreseen(org: Hierarchy, earlier: Hierarchy, level: Str, setting: Str) {
+  require org.keeps_levels_of(earlier)
+  claim if org.knows(level, setting) {
+    org.outcome(level, setting) == earlier.outcome_in(org.chart(), level, setting)
+  }
+
+  if org.knows(level, setting) {
+    outcome_follows_path(org, level, setting)
+    path_decides(org.entries[setting], earlier.entries[setting], org.chart(), level)
+  }
+}
