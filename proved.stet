@@ -1,6 +1,6 @@
 // Laws that are about more than one call. This file is only here for their proofs.
 
-import ./limits { Change, Clash, Hierarchy, Impact, Outcome, Restriction, Value }
+import ./limits { Change, Clash, Hierarchy, Impact, Outcome, Restriction, Step, Value }
 
 // A preference that was in effect is back in effect once a restriction has come and gone.
 pub fn lifting_brings_back(
@@ -51,6 +51,37 @@ pub fn preview_comes_true(
   actual = Impact { level: person, before: Frozen.of(before), after: Frozen.of(after) }
   impacts.any(impact => impact.level == person) == (before.value() != after.value())
     and impacts.all(impact => impact.level != person or impact == actual)
+}
+
+// The same is true of a reorganization, for every setting and everyone who remains.
+pub fn reorganization_preview_comes_true(
+  edit org: Hierarchy,
+  person: Text,
+  setting: Text,
+  steps: [Step],
+) -> Bool {
+  claim succeeds
+    == ((old org).chart().accepts(steps)
+      and org.knows(person, setting)
+      and (old org).has_level(person))
+  claim if succeeds { result }
+
+  impacts = org.preview_reorganization(steps)
+  before = outcome(org, person, setting)
+  org.reorganize(steps)
+  after = outcome(org, person, setting)
+
+  // Stating these first keeps the proof quick.
+  prove (old org).outcome(person, setting) == before and org.outcome(person, setting) == after
+  prove every impact in impacts {
+    if impact.level == person and impact.setting == setting {
+      impact.before.value == before and impact.after.value == after
+    }
+  }
+
+  found = impacts.first_where(impact => impact.level == person and impact.setting == setting)
+    else return before.value() == after.value()
+  before.value() != after.value() and found.before.value == before and found.after.value == after
 }
 
 fn outcome(org: Hierarchy, person: Text, setting: Text) -> Outcome {

@@ -6,6 +6,7 @@ part preview, reorganization, proofs/hierarchy
 import ./chart { Chart, loses_only_the_removed }
 import ./clash { Clash, are_contradictory }
 import ./combined { Limits }
+import ./links { lists }
 import ./problem { Problem }
 import ./resolution { Resolution }
 import ./restriction { Restriction, Rule, Value }

@@ -64,16 +64,65 @@ SettingImpact is Shown {
 // Lists the values that `reorganize` would alter, by setting in the order that they were declared,
 // and then by level in the order that they were added. It fails just as `reorganize` would.
 pub fn Hierarchy.preview_reorganization(self, steps: [Step]) -> List<SettingImpact> fails Refusal {
+  spec after = @chart().after(steps)
+
+  claim succeeds == @chart().accepts(steps)
+  claim if fails refusal { @chart().refuses(steps, refusal) }
+  claim if succeeds { lists_nothing_twice(result) }
+  claim if succeeds {
+    every impact in result { @is_impact_of(after, impact) }
+  }
+
+  claim if succeeds {
+    every setting: Text {
+      every level: Text {
+        if @is_affected_by(after, level, setting) { is_listed(result, level, setting) }
+      }
+    }
+  }
+
   draft = @tree.draft(steps)
   displaced = draft.displaced()
   var impacts = List<SettingImpact>()
   for setting, entry in @entries {
-    var explainer = Explainer { entry }
-    for link in displaced {
-      level = link.level
-      if explainer.shift(@tree.chain(level), draft.chain(level)) is some(Shift { before, after }) {
-        impacts.push(SettingImpact { setting, level, before, after })
+    invariant lists_nothing_twice(impacts)
+    invariant every impact in impacts {
+      @is_impact_of(after, impact) and not _rest.has(impact.setting)
+    }
+
+    invariant every what: Text {
+      every who: Text {
+        if @is_affected_by(after, who, what) and not _rest.has(what) {
+          is_listed(impacts, who, what)
+        }
       }
+    }
+
+    spec earlier = impacts
+    var explainer = Explainer { entry }
+    for at, link in displaced {
+      invariant identical(explainer.entry, entry)
+      invariant lists_nothing_twice(impacts) and earlier.is_prefix_of(impacts)
+      invariant every impact in impacts { @is_impact_of(after, impact) }
+      invariant every impact in impacts {
+        earlier.has(impact) or (impact.setting == setting and lists(displaced[..at], impact.level))
+      }
+
+      invariant every done in displaced[..at] {
+        if @is_affected_by(after, done.level, setting) { is_listed(impacts, done.level, setting) }
+      }
+
+      level = link.level
+      proof outcome_follows_path(self, level, setting)
+      if explainer.shift(@tree.chain(level), draft.chain(level)) is some(shift) {
+        impacts.push(SettingImpact { setting, level, before: shift.before, after: shift.after })
+      }
+    }
+
+    prove every who: Text {
+      if @is_affected_by(after, who, setting) { lists(displaced, who) }
+    } by {
+      outcome_follows_path(self, who, setting)
     }
   }
 
@@ -84,6 +133,10 @@ pub fn Hierarchy.preview_reorganization(self, steps: [Step]) -> List<SettingImpa
 type Standing { sources: List<Text>, wanted: read Value, has_own_rules: Bool }
 
 fn Entry.standing(self, chain: [Text]) -> Standing {
+  claim @rulebook.along(result.sources) == @rulebook.along(chain)
+  claim result.wanted == @last_saved(chain)
+
+  proof only_sources_matter(@rulebook, chain)
   sources = chain.filter(level => not @rulebook.imposed_by(level).is_empty())
   Standing { wanted: @wanted_along(chain), has_own_rules: sources.last() == chain.last(), sources }
 }
@@ -92,12 +145,24 @@ fn Entry.standing(self, chain: [Text]) -> Standing {
 // but here people may go from any department to any other, and there would be a cohort for each
 // pair.
 type Explainer { entry: read Entry, groups: Map<List<Text>, Group> = Map() }
+  // Nobody is handed an Outcome but the one that resolving their value afresh would give.
+  claim every sources, group in @groups {
+    group.combined.is_from(@entry.setting, @entry.rulebook.along(sources))
+  }
+  claim every sources, group in @groups {
+    every wanted, outcome in group.outcomes {
+      outcome.is_from(@entry.setting, @entry.rulebook.along(sources), wanted)
+    }
+  }
 
 // Levels that are bound by the same rules, so those that want the same value share one Outcome.
 type Group { combined: Combined, outcomes: Map<Value, Frozen<Outcome>> = Map() }
 
 // Returns none if a level has the same value at the end of either chain.
 fn Explainer.shift(edit self, from: [Text], to: [Text]) -> Shift? {
+  claim is_shift(result, (old @entry).outcome_along(from), (old @entry).outcome_along(to))
+  claim identical(@entry, old @entry)
+
   entry = @entry
   (was, now) = (entry.standing(from), entry.standing(to))
   if was.sources == now.sources and was.wanted == now.wanted { return none }
@@ -112,6 +177,9 @@ fn Explainer.shift(edit self, from: [Text], to: [Text]) -> Shift? {
 }
 
 fn Explainer.outcome(edit self, standing: Standing) -> Frozen<Outcome> {
+  claim result.is_from(@entry.setting, @entry.rulebook.along(standing.sources), standing.wanted)
+  claim identical(@entry, old @entry)
+
   // Limits aren't kept until someone inherits them, or each person's own would fill the memory.
   if standing.has_own_rules {
     return @entry.combine(standing.sources).share(standing.wanted)
@@ -126,6 +194,13 @@ fn Explainer.outcome(edit self, standing: Standing) -> Frozen<Outcome> {
 }
 
 fn Explainer.keep(edit self, standing: Standing, outcome: Frozen<Outcome>) {
+  proved require outcome.is_from(
+    @entry.setting,
+    @entry.rulebook.along(standing.sources),
+    standing.wanted,
+  )
+  claim identical(@entry, old @entry)
+
   edit group = @groups.get(standing.sources) else return
   group.outcomes[standing.wanted] = outcome
 }
@@ -144,6 +219,26 @@ fn Combined.share(self, wanted: Value) -> Frozen<Outcome> {
 // different.
 spec fn Hierarchy.outcome_in(self, chart: Chart, level: Str, setting: Str) -> Outcome? {
   (try @entries.get(setting)).outcome_along(chart.path(level))
+}
+
+spec fn Hierarchy.is_affected_by(self, chart: Chart, level: Str, setting: Str) -> Bool {
+  @knows(level, setting)
+    and chart.has(level)
+    and value_of(@outcome(level, setting)) != value_of(@outcome_in(chart, level, setting))
+}
+
+spec fn Hierarchy.is_impact_of(self, chart: Chart, impact: SettingImpact) -> Bool {
+  @is_affected_by(chart, impact.level, impact.setting)
+    and @outcome(impact.level, impact.setting) == impact.before.value
+    and @outcome_in(chart, impact.level, impact.setting) == impact.after.value
+}
+
+pub spec fn is_listed(impacts: [SettingImpact], level: Str, setting: Str) -> Bool {
+  any impact in impacts { impact.level == level and impact.setting == setting }
+}
+
+spec fn lists_nothing_twice(impacts: [SettingImpact]) -> Bool {
+  every at, impact in impacts { not is_listed(impacts[..at], impact.level, impact.setting) }
 }
 
 // Whether the settings are the same, and each level has the restrictions and preferences that it
@@ -179,4 +274,24 @@ spec fn Entry.is_without(self, earlier: Entry, levels: [Text]) -> Bool {
   identical(@setting, earlier.setting) and every level: Text {
     if levels.has(level) { @has_nothing_of(level) } else { @agrees_with(earlier, level) }
   }
+}
+
+// A hierarchy that has been reorganized answers as one that was built afresh in its shape.
+pub proof fn history_is_forgotten(org: Hierarchy, afresh: Hierarchy, level: Text, setting: Text) {
+  require org.knows(level, setting), org.keeps_levels_of(afresh)
+  require every who: Text {
+    org.has_level(who) == afresh.has_level(who) and org.parent(who) == afresh.parent(who)
+  }
+
+  claim org.outcome(level, setting) == afresh.outcome(level, setting)
+  claim if org.rules(level, setting) returns ours and afresh.rules(level, setting) returns theirs {
+    ours == theirs
+  }
+
+  parents_decide_path(org.tree, afresh.tree, level)
+  outcome_is_foreseen(org, afresh, level, setting)
+  outcome_follows_path(afresh, level, setting)
+  path_decides(org.entries[setting], afresh.entries[setting], org.chart(), level)
+  rules_follow_path(org.tree, org.entries[setting].rulebook, level)
+  rules_follow_path(afresh.tree, afresh.entries[setting].rulebook, level)
 }

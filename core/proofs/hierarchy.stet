@@ -164,3 +164,19 @@ proof fn outcome_is_foreseen(org: Hierarchy, earlier: Hierarchy, level: Str, set
     path_decides(org.entries[setting], earlier.entries[setting], org.chart(), level)
   }
 }
+
+proof fn only_sources_matter(rulebook: Rulebook, chain: [Text]) {
+  decreases chain.size
+  claim rulebook.along(chain.filter(level => not rulebook.imposed_by(level).is_empty()))
+    == rulebook.along(chain)
+
+  if not chain.is_empty() { only_sources_matter(rulebook, chain[..chain.size - 1]) }
+}
+
+proof fn parents_decide_path(a: Tree, b: Tree, level: Str) {
+  require every who: Text { a.parent(who) == b.parent(who) }
+  decreases a.order(level) + 1
+  claim a.path(level) == b.path(level)
+
+  if a.parent(level) is some(above) { parents_decide_path(a, b, above) }
+}
