@@ -65,20 +65,18 @@ pub spec fn Chart.with_level(self, level: Str, parent: Str?) -> Chart {
 
 // Why the step would be refused, if it would.
 pub spec fn Chart.objection(self, step: Step) -> Reason? {
-  level = step.level()
-  if not @has(level) { return :unknown_level(level) }
   match step {
-    :move(_, none) => none
-    :move(_, some(above)) | :merge(_, above) => {
-      if not @has(above) { return :unknown_level(above) }
-      if @is_within(above, level) { :under_itself(level) } else { none }
-    }
-    :remove(_) => if (any child: Text { @parent(child) == level }) {
-      :has_children(level)
-    } else {
-      none
-    }
+    :move(level, _) | :remove(level) | :merge(level, _) if not @has(level) => :unknown_level(level)
+    :move(_, some(above)) | :merge(_, above) if not @has(above) => :unknown_level(above)
+    :move(level, some(above)) | :merge(level, above) if @is_within(above, level) =>
+      :under_itself(level)
+    :remove(level) if @has_children(level) => :has_children(level)
+    else => none
   }
+}
+
+spec fn Chart.has_children(self, level: Str) -> Bool {
+  any child: Text { @parent(child) == level }
 }
 
 // A step that's refused leaves the chart as it is.
@@ -87,7 +85,7 @@ pub spec fn Chart.after_step(self, step: Step) -> Chart {
 
   claim if @objection(step) is none {
     every level: Text {
-      result.has(level) == (@has(level) and step.removed() != level)
+      result.has(level) == (@has(level) and not removes(step, level))
         and if result.has(level) {
           result.parent(level) == parent_after(step, level, @parent(level))
         }
@@ -101,6 +99,13 @@ pub spec fn Chart.after_step(self, step: Step) -> Chart {
   }
 
   Chart { seats }
+}
+
+pub spec fn removes(step: Step, level: Str) -> Bool {
+  match step {
+    :move(_, _) => false
+    :remove(gone) | :merge(gone, _) => gone == level
+  }
 }
 
 pub spec fn parent_after(step: Step, level: Str, parent: Str?) -> Str? {
@@ -165,7 +170,7 @@ spec fn Chart.reseat(self, step: Step, seat: Seat) -> Seat {
 spec fn Chart.reseat_all(self, step: Step, seats: [Seat]) -> [Seat] {
   claim every level: Text {
     seat_of(result, level)
-      == if step.removed() != level and seat_of(seats, level) is some(seat) {
+      == if not removes(step, level) and seat_of(seats, level) is some(seat) {
         @reseat(step, seat)
       } else {
         none
@@ -174,7 +179,7 @@ spec fn Chart.reseat_all(self, step: Step, seats: [Seat]) -> [Seat] {
 
   last = seats.last() else return []
   earlier = @reseat_all(step, seats[..seats.size - 1])
-  if step.removed() == last.names.level { earlier } else { earlier + [@reseat(step, last)] }
+  if removes(step, last.names.level) { earlier } else { earlier + [@reseat(step, last)] }
 }
 
 proof fn is_ranked(chart: Chart, level: Str) { claim is_below_parent(chart.seats, level) }
@@ -192,7 +197,7 @@ pub proof fn loses_only_the_removed(chart: Chart, steps: [Step]) {
   decreases steps.size
   claim every level: Text {
     chart.after(steps).has(level)
-      == (chart.has(level) and every step in steps { step.removed() != level })
+      == (chart.has(level) and every step in steps { not removes(step, level) })
   }
 
   if not steps.is_empty() { loses_only_the_removed(chart, steps[..steps.size - 1]) }
