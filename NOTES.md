@@ -58,4 +58,3 @@ None.
 - A step whose two names are both unknown is refused for the first.
 - A level that's merged into itself, or into one below it, is the one that "would be under itself".
 - A removed level's name that's added again is a new level, so it goes last in every order.
-- A move or a merge is made even if it frees someone from a limit, or leaves them with no value.

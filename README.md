@@ -2,7 +2,7 @@
 A Stet package that combines restrictions from several levels of authority and finds each setting's
 effective value. It explains each adjustment, previews who a change would affect, and reports
 restrictions that clash. Preferences are kept as they were given, so they come back when the limits
-loosen.
+loosen. Levels can be moved, removed and merged, with a preview of that too.
 
 Add it with `stet add PATH/TO/THIS/FOLDER local/limits`, and then:
 
@@ -67,14 +67,17 @@ takes the closest one above it, or else the default.
 | `limits(level, setting)` | Returns the combined `Limits`. Its `permits(value)` tests a value, and its `allowed()` gives what a slider or a menu should offer. |
 | `rules(level, setting)` | Lists each `restriction` that binds a level, with the `level` that imposes it. |
 | `clashes()` | Lists each setting and level at which the legal values run out. |
+| `parent_of(level)`, `children_of(level)`, `top_levels()` | Reads the chart. The lists are in the order that the levels were added, which a move never changes. |
+| `reorganize(steps)` | Moves, removes and merges levels. |
+| `preview_reorganization(steps)` | Lists each `setting` and `level` whose value the steps would alter, with its `before` and `after`. |
 
 A restriction is stored even if it leaves someone with no legal value, so preview it first. For those
 levels, `resolve` and `limits` fail with a `Clash`, which has the `rules` and the `levels()` to blame.
 A mistake, such as an unknown name or a value of the wrong kind, fails with a `Problem` and changes
 nothing.
 
-A Hierarchy is only in memory, and its levels can't be moved or removed. If you keep your own chart
-of who's under whom, you can do without it. Pass one person's rules from the top down:
+A Hierarchy is only in memory. If you keep your own chart of who's under whom, you can do without it.
+Pass one person's rules from the top down:
 
 ```stet
 import local/limits { Limits, Rule, Setting }
@@ -90,21 +93,68 @@ fn main() {
 }
 ```
 
+## Reorganizing
+| Step | What it does |
+|-|-|
+| `:move(level, under)` | Moves a level, and all that's under it, under another, or with `none` to the top. They keep their own restrictions and preferences. |
+| `:remove(level)` | Removes a level that has nothing under it, with its restrictions and preferences. Its name may be added again, as a new level. |
+| `:merge(level, into)` | Moves what's directly under the first level to the second, and removes the first. Its restrictions and preferences aren't carried over. |
+
+```stet
+import local/limits { Hierarchy, Setting, Step }
+
+fn main() {
+  var org = Hierarchy.new()
+  org.declare("timeout", Setting.number(default: 30, policy: :nearest))
+  org.add_level("Acme", under: none)
+  for department in ["Finance", "Sales"] { org.add_level(department, under: "Acme") }
+  for person in ["Ann", "Bob"] { org.add_level(person, under: "Finance") }
+  org.restrict("Acme", "timeout", :at_most(60))
+  org.restrict("Finance", "timeout", :at_most(45))
+  org.prefer("Ann", "timeout", :number(90))
+
+  steps: List<Step> = [:remove("Bob"), :merge("Finance", into: "Sales")]
+  for impact in org.preview_reorganization(steps) { Console.print("{impact}") }
+  // timeout at Ann: 45 -> 60 (90 became 60 because Acme allows at most 60)
+
+  org.reorganize(steps)
+  Console.print("{org.children_of("Sales")}")  // ["Ann"]
+
+  org.reorganize([:move("Ann", under: none), :move("Acme", under: "Sales")]) catch refusal {
+    Console.print("{refusal}")  // step 2: "Acme" would be under itself
+  }
+}
+```
+
+Each step is taken on the result of those before it. If one is refused, nothing changes, and both
+calls fail with a `Refusal`. That has the `step`, counted from 1, and the `reason`:
+`:unknown_level(name)`, which comes first, `:under_itself(name)` or `:has_children(name)`. A step that
+leaves someone with no legal value is still taken, so preview it first.
+
+The preview compares now with the end of the last step, and leaves out removed levels. It goes through
+the settings in the order that they were declared, and each one's levels in the order that they were
+added.
+
 ## Time and memory
 In bench/main.stet, resolving a number for a million people takes about a second, and so does
-previewing a cap on all of them.
+previewing a cap on all of them. Previewing a move of all of them takes two to three seconds.
 
-In a preview, people who want the same value and are bound by the same rules share one explanation,
-whether they inherit that value or each saved it. Each further one costs about 100 bytes. But an
+A transfer or a leaver doesn't cost a pass over everybody, and nor does its preview. In
+bench/reorganize.stet, 10,000 of them among 100,000 people take about 30 ms together, and previewing
+a takeover of everyone peaks at 55 MB. A merge takes time for each level directly under the one that
+goes, and a preview for each setting of each level that's moved or taken along.
+
+In either preview, people who want the same value under the same rules share one explanation,
+whether they inherit that value or each saved it. Each further one costs 100 to 200 bytes. But an
 affected person who wants a value that nobody else under those rules does, or who has restrictions of
 their own, costs a whole explanation, in which every adjustment holds two values. bench/apps.stet has
 50,000 people in 200 departments, with 25 apps required one by one, and previews requiring one more:
 
 | Scenario | Who differs | The program's peak memory |
 |-|-|-:|
-| `one_more` | Nobody. | 12 MB |
-| `two_editors` | Each person saved one of two lists. | 21 MB |
-| `department_tools` | Five of the 25 apps are each department's own. | 58 MB |
+| `one_more` | Nobody. | 15 MB |
+| `two_editors` | Each person saved one of two lists. | 23 MB |
+| `department_tools` | Five of the 25 apps are each department's own. | 60 MB |
 | `some_unique` | One person in ten saved a list that nobody else did, which costs 67 KB each. | 350 MB |
 | `all_unique` | Everyone did. | 3.4 GB |
 | `own_rules` | Everyone has a restriction of their own. | 3.7 GB |
@@ -117,11 +167,12 @@ plain value, and use `Frozen.of` to build one. So `impact.after.value` is the wh
 Some costs grow faster than the input:
 - Each rule keeps its own copy of the required members, the forced list or the listed numbers that
   hold so far. So require many members in one restriction: 8,000 separate ones take 3 GB.
-- `preview` and `clashes` combine the rules afresh for each level that has restrictions of its own,
+- The previews and `clashes` combine the rules afresh for each level that has restrictions of its own,
   and each such level in a preview has its own copy of the rules that it blames. For 10,000 of them
   under a pool of 5,000 members, a call takes 2 to 4 seconds.
-- Time grows with the square of a hierarchy's depth in those two calls, and with the square of the
-  number of restrictions that one level adds. It reaches a second at about 10,000 and 20,000.
+- Time grows with the square of a hierarchy's depth in those calls, and with the square of the
+  number of restrictions that one level adds. It reaches a second at about 10,000 and 20,000, or for
+  a reorganization's preview, at a depth of about 5,000.
 
 ## What's proved
 These hold for every hierarchy, and for the whole range of Int.
@@ -151,33 +202,49 @@ Changes
   and `after` are what `resolve` gives before and after `apply`, with every adjustment, so sharing
   never shows anyone an explanation that differs from their own. It fails just when `apply` would.
 - `restrict`, `lift` and `apply` make the one change that they're given, and leave every other
-  restriction in force and in order. No other call adds or removes one. `restrict` never makes a
-  value legal, and `lift` never makes one illegal. A change that leaves the same restrictions in
-  force alters nobody's value or explanation.
-- Only `prefer` and `clear_preference` change a preference. One that was in effect is in effect
-  again after a restriction has been added and lifted.
-- Levels and settings are stored as they're given, and no later call moves, alters or loses one.
-- A call that changes a Hierarchy succeeds exactly when its names, its value or its restrictions are
-  valid. One that fails has changed nothing.
+  restriction in force and in order. Nothing else adds or removes one, except removing its level.
+  `restrict` never makes a value legal, and `lift` never makes one illegal. A change that leaves the
+  same restrictions in force alters nobody's value or explanation.
+- Only `prefer`, `clear_preference` and removing its level change a preference. One that was in
+  effect is in effect again after a restriction has been added and lifted.
+- Levels and settings are stored as they're given. No later call alters or loses a setting, and only
+  `reorganize` moves or removes a level.
+- A call that changes a Hierarchy succeeds exactly when its names, its value, its restrictions or
+  its steps are valid. One that fails has changed nothing.
 
-No arithmetic overflows, and no index is out of range.
+Reorganizations
+- `reorganize` leaves the levels and the parents that its steps call for, or fails with the number
+  and the reason of the first step that's refused. No level is ever under itself.
+- The levels that remain keep their own restrictions and preferences, and a name that isn't a level
+  has none. A level's rules, value, explanation and clash depend only on the shape, the setting and
+  the levels' own restrictions and preferences, so they're those of a hierarchy built afresh.
+- `preview_reorganization` lists each setting and remaining level whose value would be altered,
+  once, and no others. Its `before` and `after` are what `resolve` gives before and after
+  `reorganize`. It fails just when `reorganize` would, with the same refusal.
+- `parent_of`, `children_of` and `top_levels` name just the levels that are in those places.
 
-The proofs stop in two places. They take what each restriction means (`Restriction.has`) as
-their definition. And they're about calls that return, so they say nothing of time or memory.
+No index is out of range, and no arithmetic overflows, short of a count of calls passing 2^63.
+
+The proofs stop in three places. They take what each restriction means (`Restriction.has`) and what
+each step means (core/chart.stet) as their definitions. They trust the standard library, including
+its sorts. And they're about calls that return, so they say nothing of time or memory.
 
 ## What's only tested
 These are tested by examples, and most are also compared with a slow model over generated histories.
-A history has several settings, gains levels and settings as it goes, and includes calls that fail.
-- What each restriction means.
+A history has several settings, gains levels and settings as it goes, is reorganized, and includes
+calls that fail.
+- What each restriction and each step means.
 - The order and the repeats of a repaired list.
 - Which clash is blamed when several end at the same rule, and the order of its rules and levels.
-- The order of a preview and of `clashes`.
+- The order of a preview and of `clashes`, and that `children_of` and `top_levels` list each level
+  once, in order.
 - That the numbers or choices in `allowed()` are in order, with no repeats.
 - Which `Problem` a mistake fails with, and the wording of the messages.
 - That two long lists combine in linear time, and that a pool or an inherited rule isn't copied for
   each rule or person.
 - That people who are alike cost a preview little memory, and that it keeps no explanation for those
   it doesn't affect.
+- That a transfer or a leaver doesn't cost a pass over everybody.
 
 Two things are checked at run time, and panic if a caller gets them wrong: a step's size is at least
 1, and a list's policy is `:nearest` or `:reset`. For input from outside, use `StepSize.of(n)` and
