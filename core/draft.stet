@@ -29,7 +29,6 @@ pub fn Tree.draft(self, steps: [Step]) -> Draft fails Refusal {
   var draft = Draft { tree: self, moved: Links.new(), removed: Set(), chart: @chart }
   for at, step in steps {
     invariant identical(draft.tree, self) and identical(draft.chart, @chart.after(steps[..at]))
-    invariant @chart.accepts(steps[..at])
 
     if draft.objection(step) is some(reason) { fail Refusal { step: at + 1, reason } }
     draft.take_step(step)

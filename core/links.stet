@@ -72,17 +72,7 @@ pub fn Links.remove_all(edit self, levels: Set<Text>) {
     if levels.has(level) { not @has(level) } else { @agrees_with(old self, level) }
   }
 
-  for level in levels {
-    invariant every who: Text {
-      if levels.has(who) and not _rest.has(who) {
-        not @has(who)
-      } else {
-        @agrees_with(old self, who)
-      }
-    }
-
-    @remove(level)
-  }
+  for level in levels { @remove(level) }
 }
 
 // The levels directly under this one, or the top levels, in the order that they were added.

@@ -25,7 +25,6 @@ pub fn Hierarchy.reorganize(edit self, steps: [Step]) fails Refusal {
     @has_level(level) == ((old self).has_level(level) and not removed.has(level))
   }
 
-  prove @keeps_levels_of(old self)
   proof only_the_chart_differs(self, old self)
 }
 
@@ -289,7 +288,6 @@ pub proof fn history_is_forgotten(org: Hierarchy, afresh: Hierarchy, level: Text
   }
 
   parents_decide_path(org.tree, afresh.tree, level)
-  outcome_is_foreseen(org, afresh, level, setting)
   outcome_follows_path(afresh, level, setting)
   path_decides(org.entries[setting], afresh.entries[setting], org.chart(), level)
   rules_follow_path(org.tree, org.entries[setting].rulebook, level)

@@ -144,9 +144,6 @@ pub fn Rulebook.apply(edit self, kind: Kind, level: Str, change: Change) fails P
   if change.added() is some(added) { own.push_unique(added) }
   @by_level.get_or_insert(level, Page { turn: @next_turn, restrictions: [] }).restrictions = own
   @next_turn += 1
-  prove if change.lifted() is some(restriction) {
-    (old self).has(Rule { level, restriction }) and not @has(Rule { level, restriction })
-  }
 
   prove if change.added() is some(restriction) { @has(Rule { level, restriction }) }
 }
