@@ -137,7 +137,7 @@ added.
 
 ## Time and memory
 In bench/main.stet, resolving a number for a million people takes about a second, and so does
-previewing a cap on all of them. Previewing a move of all of them takes two to three seconds.
+previewing a cap on all of them. Previewing a move of all of them takes about twice as long.
 
 A transfer or a leaver doesn't cost a pass over everybody, and nor does its preview. In
 bench/reorganize.stet, 10,000 of them among 100,000 people take about 30 ms together, and previewing
