@@ -24,6 +24,8 @@ None.
     hierarchy built afresh in the new shape. Nothing of a removed level lingers.
 11. No level is ever under itself, and a reorganization that fails changes nothing.
 12. A transfer or a leaver doesn't cost a pass over everybody.
+13. I never get a member that's banned at my level or above it.
+14. Lifting a ban gives me back what I had before it.
 
 ## Other rules that a user would notice
 - A restriction that causes a clash is stored, so that a department can't block the organization's
@@ -35,6 +37,10 @@ None.
   allows at most 60".
 - A looser restriction at a lower level is accepted, and matters only once the tighter one is lifted.
 - Forcing a value overrides nothing. If a restriction above or below forbids it, that's a clash.
+- A ban overrides nothing either. Banning a member that's required, or that's in a forced list, is a
+  clash, whichever level is higher. Those who are bound by both have no list until a side is lifted.
+- The limits name every banned member, once, in the order that they were first banned. That includes
+  one that wasn't allowed anyway, and holds when the list is forced.
 - Adding a restriction that the level already has does nothing. Lifting one that it doesn't have fails.
   A restriction that lists the same items in another order is a different one.
 - Rules are taken from the top level down, and within a level in the order that they were added. A
