@@ -68,6 +68,7 @@ internal fn Allowed.narrowed(self, restriction: Restriction) -> Allowed? {
     (:choices(choices), :only_choices(listed)) => :choices(try Choices.of(common(choices, listed)))
     (:lists(lists), :only_members(pool)) => :lists(try lists.limited_to(pool))
     (:lists(lists), :require_members(needed)) => :lists(try lists.requiring(needed))
+    (:lists(lists), :ban_members(banned)) => :lists(try lists.banning(banned))
     else => none  // The restriction is for another kind of setting.
   }
 }

@@ -1,26 +1,31 @@
 // The lists that are left when some members are required and others are ruled out.
 
-// The lists that have every required member, and none from outside the pool, if there's a pool.
+// The lists that have every required member, no banned one, and none from outside the pool, if
+// there's a pool.
 // The pool is shared, since it may be long, and Limits keeps one of these for every rule.
-pub type Lists { pub readonly required: Set<Text>, pub readonly pool: Frozen<Set<Text>>? }
+pub type Lists {
+  pub readonly required: Set<Text>,
+  pub readonly pool: Frozen<Set<Text>>?,
+  bans: Set<Text>,
+}
   // There's always at least one such list.
-  claim every member in @required { admits(@pool, member) }
+  claim every member in @required { @admits(member) }
 
 internal fn Lists.everything() -> Lists {
   claim every members: List<Text> { result.has(members) }
 
-  Lists { required: Set(), pool: none }
+  Lists { required: Set(), pool: none, bans: Set() }
 }
 
 pub spec fn Lists.has(self, members: [Text]) -> Bool {
   (every member in @required { members.has(member) })
-    and every member in members { admits(@pool, member) }
+    and every member in members { @admits(member) }
 }
 
 pub fn Lists.permits(self, members: [Text]) -> Bool {
   claim result == @has(members)
 
-  Set.of(members).has_all(@required) and members.all(member => admits(@pool, member))
+  Set.of(members).has_all(@required) and members.all(member => @admits(member))
 }
 
 internal fn Lists.requiring(self, needed: [Text]) -> Lists? {
@@ -28,8 +33,8 @@ internal fn Lists.requiring(self, needed: [Text]) -> Lists? {
     holds(result, members) == (@has(members) and every member in needed { members.has(member) })
   }
 
-  if not needed.all(member => admits(@pool, member)) { return none }
-  Lists { required: (copy @required).union(Set.of(needed)), pool: copy @pool }
+  if not needed.all(member => @admits(member)) { return none }
+  Lists { required: (copy @required).union(Set.of(needed)), pool: copy @pool, bans: copy @bans }
 }
 
 internal fn Lists.limited_to(self, offered: [Text]) -> Lists? {
@@ -37,9 +42,18 @@ internal fn Lists.limited_to(self, offered: [Text]) -> Lists? {
     holds(result, members) == (@has(members) and every member in members { offered.has(member) })
   }
 
-  pool = Set.of(offered.filter(member => admits(@pool, member)))
+  pool = Set.of(offered.filter(member => @admits(member)))
   if not pool.has_all(@required) { return none }
-  Lists { required: copy @required, pool: Frozen.of(pool) }
+  Lists { required: copy @required, pool: Frozen.of(pool), bans: copy @bans }
+}
+
+internal fn Lists.banning(self, banned: [Text]) -> Lists? {
+  claim every members: List<Text> {
+    holds(result, members) == (@has(members) and every member in members { not banned.has(member) })
+  }
+
+  if banned.any(member => @required.has(member)) { return none }
+  Lists { required: copy @required, pool: copy @pool, bans: (copy @bans).union(Set.of(banned)) }
 }
 
 // Drops the members that are ruled out, and adds the missing required ones at the end.
@@ -51,7 +65,7 @@ internal fn Lists.repair(self, wanted: [Text]) -> List<Text> {
   }
 
   present = Set.of(wanted)
-  kept = wanted.filter(member => admits(@pool, member))
+  kept = wanted.filter(member => @admits(member))
   kept + @required.keys().filter(member => not present.has(member))
 }
 
@@ -65,4 +79,6 @@ pub spec fn holds(lists: Lists?, members: [Text]) -> Bool {
   lists is some(found) and found.has(members)
 }
 
-fn admits(pool: Frozen<Set<Text>>?, member: Str) -> Bool { pool?.has(member) else true }
+fn Lists.admits(self, member: Str) -> Bool {
+  (@pool?.has(member) else true) and not @bans.has(member)
+}

@@ -14,6 +14,7 @@ pub type Restriction =
   | only_choices(List<Text>)
   | only_members(List<Text>)
   | require_members(List<Text>)
+  | ban_members(List<Text>)
   | force(Value)
 
 // A restriction, and the level that imposes it.
@@ -29,6 +30,7 @@ pub spec fn Restriction.has(self, value: Value) -> Bool {
     :only_choices(choices) => value is :choice(choice) and choices.has(choice)
     :only_members(pool) => value is :list(members) and members.all(member => pool.has(member))
     :require_members(needed) => value is :list(members) and needed.all(one => members.has(one))
+    :ban_members(banned) => value is :list(members) and not members.any(one => banned.has(one))
     :force(forced) => value == forced
   }
 }
@@ -45,6 +47,7 @@ pub fn Restriction.permits(self, value: Value) -> Bool {
     (:only_choices(choices), :choice(choice)) => choices.has(choice)
     (:only_members(pool), :list(members)) => has_all(pool, members)
     (:require_members(needed), :list(members)) => has_all(members, needed)
+    (:ban_members(banned), :list(members)) => not has_any(members, banned)
     (:force(forced), _) => value == forced
     else => false
   }
@@ -53,6 +56,11 @@ pub fn Restriction.permits(self, value: Value) -> Bool {
 fn has_all(items: [Text], sought: [Text]) -> Bool {
   lookup = Set.of(items)
   sought.all(one => lookup.has(one))
+}
+
+fn has_any(items: [Text], sought: [Text]) -> Bool {
+  lookup = Set.of(items)
+  sought.any(one => lookup.has(one))
 }
 
 pub spec fn satisfies(value: Value, rules: [Rule]) -> Bool {
@@ -80,6 +88,7 @@ Restriction is Shown {
       :only_choices(choices) => "allows only {bracketed(choices)}"
       :only_members(pool) => "allows only the members {bracketed(pool)}"
       :require_members(needed) => "requires the members {bracketed(needed)}"
+      :ban_members(banned) => "bans the members {bracketed(banned)}"
       :force(forced) => "forces {forced}"
     }
   }

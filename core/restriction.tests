@@ -27,9 +27,16 @@ test "a list needs every required member, and none from outside the pool" {
   expect not Restriction.only_members(["a", "b"]).permits(:list(["a", "c"]))
 }
 
+test "a list can't have a banned member, and a ban of no members rules nothing out" {
+  expect Restriction.ban_members(["a", "b"]).permits(:list(["c"]))
+  expect not Restriction.ban_members(["a", "b"]).permits(:list(["c", "b"]))
+  expect Restriction.ban_members([]).permits(:list(["a"]))
+}
+
 test "a value of another kind is never permitted" {
   expect not Restriction.at_most(5).permits(:choice("1"))
   expect not Restriction.require_members([]).permits(:number(1))
+  expect not Restriction.ban_members([]).permits(:choice("a"))
 }
 
 test "a rule reads as a sentence" {
@@ -42,6 +49,7 @@ test "a rule reads as a sentence" {
     (:only_choices(["a", "b"]), "acme allows only [a, b]"),
     (:only_members([]), "acme allows only the members []"),
     (:require_members(["a"]), "acme requires the members [a]"),
+    (:ban_members(["torrent", "miner"]), "acme bans the members [torrent, miner]"),
     (:force(:list(["a", "b"])), "acme forces [a, b]"),
   ]
 

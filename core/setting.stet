@@ -82,7 +82,7 @@ pub spec fn Kind.accepts(self, restriction: Restriction) -> Bool {
   match restriction {
     :at_least(_) | :at_most(_) | :step(_, _) | :only_numbers(_) => self is :number
     :only_choices(choices) => self is :choice(options) and every one in choices { options.has(one) }
-    :only_members(_) | :require_members(_) => self is :list
+    :only_members(_) | :require_members(_) | :ban_members(_) => self is :list
     :force(value) => @has(value)
   }
 }
@@ -111,7 +111,7 @@ pub fn Kind.check_restriction(self, restriction: Restriction) fails Problem {
     (_, :force(value)) => @check_value(value)
     (:number, :at_least(_) | :at_most(_) | :step(_, _) | :only_numbers(_)) => {}
     (:choice(_), :only_choices(choices)) => for choice in choices { @check_value(:choice(choice)) }
-    (:list, :only_members(_) | :require_members(_)) => {}
+    (:list, :only_members(_) | :require_members(_) | :ban_members(_)) => {}
     else => fail :wrong_kind(@name)
   }
 }

@@ -22,6 +22,7 @@ test "each restriction applies to one kind of setting" {
     (:force(:choice("a")), "choice"),
     (:only_members([]), "list"),
     (:require_members([]), "list"),
+    (:ban_members([]), "list"),
     (:force(:list([])), "list"),
   ]
 

@@ -1,0 +1,131 @@
+import limits { Change, Clash, Hierarchy, Limits, Restriction, Rule, Setting, Step }
+
+fn acme() -> Hierarchy {
+  var org = Hierarchy.new()
+  org.add_level("Acme", under: none)
+  for department in ["Finance", "Sales"] { org.add_level(department, under: "Acme") }
+  for person in ["Ann", "Bob"] { org.add_level(person, under: "Finance") }
+  org.add_level("Cy", under: "Sales")
+  org.declare("plugins", Setting.list(["mail", "chat"], :nearest))
+  org.prefer("Ann", "plugins", :list(["vim", "torrent", "git", "torrent"]))
+  org.prefer("Cy", "plugins", :list(["torrent"]))
+  org
+}
+
+fn plugins(org: Hierarchy, level: Str) -> Text { "{org.resolve(level, "plugins")}" }
+
+fn preview(org: Hierarchy, level: Str, change: Change) -> List<Text> {
+  org.preview(level, "plugins", change).map(impact => "{impact}")
+}
+
+test "a ban drops every repeat of a member, until it's lifted" {
+  var org = acme()
+  ban = Restriction.ban_members(["torrent"])
+  for_ann = "[vim, git] ([vim, torrent, git, torrent] became [vim, git] "
+    + "because Acme bans the members [torrent])"
+  expect preview(org, "Acme", :add(ban)) == [
+    "Ann: [vim, torrent, git, torrent] -> {for_ann}",
+    "Cy: [torrent] -> [] ([torrent] became [] because Acme bans the members [torrent])",
+  ]
+
+  org.restrict("Acme", "plugins", ban)
+  expect plugins(org, "Ann") == for_ann
+  expect plugins(org, "Bob") == "[mail, chat]"
+  org.lift("Acme", "plugins", ban)
+  expect plugins(org, "Ann") == "[vim, torrent, git, torrent]"
+}
+
+test "bans add up, and each binds only its own branch" {
+  var org = acme()
+  org.restrict("Acme", "plugins", :ban_members(["torrent"]))
+  org.restrict("Finance", "plugins", :ban_members(["git", "torrent"]))
+  expect plugins(org, "Ann")
+    == "[vim] ([vim, torrent, git, torrent] became [vim, git] "
+      + "because Acme bans the members [torrent]; "
+      + "[vim, git] became [vim] because Finance bans the members [git, torrent])"
+
+  org.prefer("Cy", "plugins", :list(["git"]))
+  expect plugins(org, "Cy") == "[git]"
+}
+
+test "a ban applies to the default, and leaves the required members" {
+  var org = acme()
+  org.restrict("Acme", "plugins", :require_members(["audit"]))
+  org.restrict("Finance", "plugins", :ban_members(["chat"]))
+  expect plugins(org, "Bob")
+    == "[mail, audit] ([mail, chat] became [mail, chat, audit] "
+      + "because Acme requires the members [audit]; "
+      + "[mail, chat, audit] became [mail, audit] because Finance bans the members [chat])"
+  expect org.resolve("Sales", "plugins").value == :list(["mail", "chat", "audit"])
+}
+
+test "under reset, a list with a banned member gives way to what's left of the default" {
+  var org = acme()
+  org.declare("tools", Setting.list(["mail", "chat"], :reset))
+  org.prefer("Ann", "tools", :list(["vim", "torrent"]))
+  org.prefer("Bob", "tools", :list(["vim"]))
+
+  org.restrict("Acme", "tools", :ban_members(["torrent"]))
+  expect org.resolve("Ann", "tools").value == :list(["mail", "chat"])
+  expect org.resolve("Bob", "tools").value == :list(["vim"])
+
+  org.restrict("Finance", "tools", :ban_members(["chat"]))
+  expect org.resolve("Ann", "tools").value == :list(["mail"])
+  expect org.resolve("Bob", "tools").value == :list(["vim"])
+}
+
+test "moving into or out of a ban is previewed, and so is replacing it" {
+  var org = acme()
+  org.restrict("Finance", "plugins", :ban_members(["torrent"]))
+  steps: List<Step> = [:move("Cy", under: "Finance"), :move("Ann", under: "Sales")]
+  expect org.preview_reorganization(steps).map(impact => "{impact}") == [
+    "plugins at Ann: [vim, git] -> [vim, torrent, git, torrent]",
+    "plugins at Cy: [torrent] -> [] ([torrent] became [] because Finance bans the members [torrent])",
+  ]
+
+  expect preview(org, "Finance", :replace(:ban_members(["torrent"]), :ban_members(["vim"]))) == [
+    "Ann: [vim, git] -> [torrent, git, torrent] ([vim, torrent, git, torrent] "
+      + "became [torrent, git, torrent] because Finance bans the members [vim])",
+  ]
+}
+
+test "a ban of no members, or of one that nobody has, affects nobody" {
+  expect preview(acme(), "Acme", :add(:ban_members([]))) == []
+  expect preview(acme(), "Acme", :add(:ban_members(["miner"]))) == []
+}
+
+test "a ban on a number or a choice is refused, and changes nothing" {
+  var org = acme()
+  setting = each(Setting.number(30, :nearest), Setting.choice(["torrent"], "torrent", :nearest))
+  org.declare("other", setting)
+  expect org.restrict("Acme", "other", :ban_members(["torrent"])) fails :wrong_kind(kind)
+    and kind == setting.kind.name
+  expect org.rules("Ann", "other") == [] and org.resolve("Ann", "other").value == setting.default
+}
+
+test "a ban clashes with requiring or forcing the member, whichever is higher" {
+  var org = acme()
+  ban = Restriction.ban_members(["torrent", "miner"])
+  demand = each(Restriction.require_members(["torrent"]), Restriction.force(:list(["torrent"])))
+  (upper, lower) = each((ban, demand), (demand, ban))
+  org.restrict("Acme", "plugins", upper)
+  org.restrict("Finance", "plugins", lower)
+
+  clash = Clash {
+    rules: [
+      Rule { level: "Acme", restriction: upper },
+      Rule { level: "Finance", restriction: lower },
+    ],
+  }
+
+  expect org.resolve("Ann", "plugins") fails Clash(found) and found == clash
+  expect org.clashes() is [report] and report.level == "Finance" and report.clash == clash
+}
+
+test "in a caller's own chain, a pool below a ban doesn't bring the member back" {
+  combined = Limits.combine(Setting.list([], :nearest), [
+    Rule { level: "Acme", restriction: :ban_members(["torrent"]) },
+    Rule { level: "Finance", restriction: :only_members(["vim", "torrent"]) },
+  ])
+  expect combined.resolve(:list(["vim", "torrent", "vim"])).value == :list(["vim", "vim"])
+}
