@@ -10,7 +10,7 @@ pub type Shape = number | choice | list
 
 // Generated material, from which a value or a restriction can be made for a setting of any shape.
 pub data ValueSeed { number: Small, letter: Letter, letters: List<Letter> }
-pub type Form = low | high | step | only | all_but | force
+pub type Form = low | high | step | only | all_but | ban | force
 pub data RestrictionSeed { form: Form, value: ValueSeed, step: SmallStep, numbers: List<Small> }
 
 pub data World { shape: Shape, any_policy: Policy, default: ValueSeed }
@@ -48,12 +48,13 @@ pub fn World.restriction(self, seed: RestrictionSeed) -> Restriction {
     (:number, :high) => :at_most(seed.value.number)
     (:number, :step) => :step(seed.step, seed.value.number)
     (:number, :only) => :only_numbers(seed.numbers.map(n => Int(n)))
-    (:number, :all_but) =>
+    (:number, :all_but | :ban) =>
       :only_numbers(List.filled_by(17, at => 8 - at).filter(n => not seed.numbers.has(n)))
     (:choice, :only) => :only_choices(names(seed.value.letters))
     (:choice, _) => :only_choices(others)
     (:list, :only) => :only_members(names(seed.value.letters))
     (:list, :all_but) => :only_members(others)
+    (:list, :ban) => :ban_members(names(seed.value.letters.first_items(seed.step)))
     (:list, :step) => :require_members(names(seed.value.letters))
     (:list, :low | :high) => :require_members([seed.value.letter.name])
   }
@@ -87,6 +88,8 @@ fn obeys(value: Value, restriction: Restriction) -> Bool {
     (:choice(choice), :only_choices(listed)) => listed.has(choice)
     (:list(members), :only_members(pool)) => Set.of(pool).has_all(Set.of(members))
     (:list(members), :require_members(needed)) => Set.of(members).has_all(Set.of(needed))
+    (:list(members), :ban_members(banned)) =>
+      Set.of(members).intersection(Set.of(banned)).is_empty()
     else => false
   }
 }
@@ -155,6 +158,7 @@ fn repaired(wanted: [Text], rules: [Rule]) -> List<Text> {
   var members = copy wanted
   for rule in rules {
     if rule.restriction is :only_members(pool) { members.retain(member => pool.has(member)) }
+    if rule.restriction is :ban_members(banned) { members.retain(member => not banned.has(member)) }
     if rule.restriction is :require_members(needed) {
       for member in needed { members.push_unique(member) }
     }
