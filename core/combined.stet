@@ -49,6 +49,9 @@ internal fn Limits.of_checked(setting: Setting, rules: [Rule]) -> Limits fails C
     stages.push(left)
   }
 
+  // The last stage is the one that a form sees.
+  if edit stages[rules.size] is :lists(lists) { lists.trim_pool() }
+
   prove setting.kind.is_legal(stages[rules.size].example(), rules)
   Limits { setting, rules, stages, shared_rules: rules.map(rule => Frozen.of(rule)) }
 }
@@ -58,6 +61,16 @@ pub fn Limits.allowed(self) -> read Allowed {
   claim every value: Value { result.has(value) == @is_legal(value) }
 
   @stages[@rules.size]
+}
+
+// The members that any of the rules bans, in the order that they were first banned.
+pub fn Limits.banned(self) -> Set<Text> {
+  var banned = Set<Text>()
+  for rule in @rules {
+    if rule.restriction is :ban_members(members) { banned.extend(members) }
+  }
+
+  banned
 }
 
 pub fn Limits.permits(self, value: Value) -> Bool {

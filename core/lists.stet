@@ -56,6 +56,16 @@ internal fn Lists.banning(self, banned: [Text]) -> Lists? {
   Lists { required: copy @required, pool: copy @pool, bans: (copy @bans).union(Set.of(banned)) }
 }
 
+// Takes the banned members out of the pool. `banning` leaves that for the end of a chain, or each
+// ban would cost a copy of the pool.
+internal fn Lists.trim_pool(edit self) {
+  claim every members: List<Text> { @has(members) == (old self).has(members) }
+
+  if not @bans.is_empty() and @pool is some(pool) {
+    @pool = Frozen.of(pool.filter(member => not @bans.has(member)))
+  }
+}
+
 // Drops the members that are ruled out, and adds the missing required ones at the end.
 internal fn Lists.repair(self, wanted: [Text]) -> List<Text> {
   claim @has(result)

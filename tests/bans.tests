@@ -44,6 +44,9 @@ test "bans add up, and each binds only its own branch" {
       + "because Acme bans the members [torrent]; "
       + "[vim, git] became [vim] because Finance bans the members [git, torrent])"
 
+  expect org.limits("Ann", "plugins").banned().keys() == ["torrent", "git"]
+  expect org.limits("Cy", "plugins").banned().keys() == ["torrent"]
+
   org.prefer("Cy", "plugins", :list(["git"]))
   expect plugins(org, "Cy") == "[git]"
 }
@@ -57,6 +60,26 @@ test "a ban applies to the default, and leaves the required members" {
       + "because Acme requires the members [audit]; "
       + "[mail, chat, audit] became [mail, audit] because Finance bans the members [chat])"
   expect org.resolve("Sales", "plugins").value == :list(["mail", "chat", "audit"])
+}
+
+test "a form isn't offered a banned member" {
+  var org = acme()
+  org.restrict("Acme", "plugins", :only_members(["vim", "git", "mail", "torrent"]))
+  org.restrict("Finance", "plugins", :ban_members(["torrent"]))
+  expect org.resolve("Ann", "plugins").value == :list(["vim", "git"])
+  expect org.resolve("Cy", "plugins").value == :list(["torrent"])
+
+  combined = org.limits("Ann", "plugins")
+  expect combined.permits(:list(["mail"])) and not combined.permits(:list(["mail", "torrent"]))
+  expect combined.allowed() is :lists(lists) and lists.pool?.keys() == ["vim", "git", "mail"]
+}
+
+test "a form is told of a ban even where another rule keeps the member out" {
+  var org = acme()
+  other = each(Restriction.only_members(["vim"]), Restriction.force(:list(["vim"])))
+  org.restrict(each("Acme", "Ann"), "plugins", other)
+  org.restrict("Finance", "plugins", :ban_members(["torrent", "torrent"]))
+  expect org.limits("Ann", "plugins").banned().keys() == ["torrent"]
 }
 
 test "under reset, a list with a banned member gives way to what's left of the default" {

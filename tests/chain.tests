@@ -1,5 +1,5 @@
 import limits { Clash, Limits, Policy, Restriction, Rule, Setting, StepSize, Value }
-import ./model { RestrictionSeed, ValueSeed, World }
+import ./model { RestrictionSeed, ValueSeed, World, banned_members }
 
 test "a chain of rules agrees with the model" (
   world: World,
@@ -26,6 +26,12 @@ test "a chain of rules agrees with the model" (
     if combined.allowed() is :choices(choices) {
       expect choices.map(choice => Value.choice(choice)) == world.legal_values(rules)
     }
+
+    if combined.allowed() is :lists(lists) and lists.pool is some(pool) {
+      expect pool.value == world.legal_members(rules)
+    }
+
+    expect combined.banned().keys() == banned_members(rules)
   }
 }
 

@@ -167,6 +167,22 @@ fn repaired(wanted: [Text], rules: [Rule]) -> List<Text> {
   members
 }
 
+// What the bans name, with no repeats.
+pub fn banned_members(rules: [Rule]) -> List<Text> {
+  var found = List<Text>()
+  for rule in rules {
+    :ban_members(banned) = rule.restriction else continue
+    for member in banned { found.push_unique(member) }
+  }
+
+  found
+}
+
+// The members that are in some legal list.
+pub fn World.legal_members(self, rules: [Rule]) -> Set<Text> {
+  Set.of(@legal_values(rules).flat_map(value => if value is :list(members) { members } else { [] }))
+}
+
 // The blamed rules are among the real ones and in their order, leave nothing, and are all needed.
 pub fn World.expect_fair_blame(self, blamed: [Rule], rules: [Rule]) {
   expect blamed == Set.of(rules).keys().filter(rule => blamed.has(rule))
