@@ -1,12 +1,14 @@
 // The lists that are left when some members are required and others are ruled out.
 
+import ./bans { Bans }
+
 // The lists that have every required member, no banned one, and none from outside the pool, if
-// there's a pool.
-// The pool is shared, since it may be long, and Limits keeps one of these for every rule.
+// there's a pool. The pool and the bans are shared, since they may be long, and Limits keeps one of
+// these for every rule.
 pub type Lists {
   pub readonly required: Set<Text>,
   pub readonly pool: Frozen<Set<Text>>?,
-  bans: Set<Text>,
+  bans: Bans,
 }
   // There's always at least one such list.
   claim every member in @required { @admits(member) }
@@ -14,7 +16,7 @@ pub type Lists {
 internal fn Lists.everything() -> Lists {
   claim every members: List<Text> { result.has(members) }
 
-  Lists { required: Set(), pool: none, bans: Set() }
+  Lists { required: Set(), pool: none, bans: Bans.new() }
 }
 
 pub spec fn Lists.has(self, members: [Text]) -> Bool {
@@ -53,7 +55,7 @@ internal fn Lists.banning(self, banned: [Text]) -> Lists? {
   }
 
   if banned.any(member => @required.has(member)) { return none }
-  Lists { required: copy @required, pool: copy @pool, bans: (copy @bans).union(Set.of(banned)) }
+  Lists { required: copy @required, pool: copy @pool, bans: @bans.adding(banned) }
 }
 
 // Takes the banned members out of the pool. `banning` leaves that for the end of a chain, or each

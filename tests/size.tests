@@ -24,8 +24,15 @@ fn long_restrictions(kind: Str, size: Size) -> (Setting, Value, List<Restriction
     "number" =>
       (Setting.number(0, :up), :number(size - 1), [:only_numbers(List.filled_by(size, at => at))])
     "choice" => (Setting.choice(items, last, :up), :choice(last), [:only_choices(items)])
-    else =>
-      (Setting.list([], :nearest), :list(items), [:only_members(items), :require_members(items)])
+    else => (
+      Setting.list([], :nearest),
+      :list(items),
+      [
+        :only_members(items),
+        :require_members(items),
+        :ban_members(items.map(item => "other {item}")),
+      ],
+    )
   }
 }
 
@@ -54,6 +61,19 @@ test "members that are required one at a time don't each cost a copy of the pool
   )
 }
 
+test "members that are banned one at a time don't each cost a copy of the pool or of the other bans" {
+  pool = names(10_000)
+  rules = [
+    Rule { level: "acme", restriction: :only_members(pool) },
+    Rule { level: "acme", restriction: :ban_members(pool[5_000..]) },
+  ] + pool[1..2_000].map(member => Rule { level: "sales", restriction: :ban_members([member]) })
+  setting = Setting.list([pool[0], pool[1], pool[1_999], pool[2_000], pool[5_000]], :nearest)
+  expect tasks.isolated(
+    limits: tight,
+    () => Limits.combine(setting, rules).resolve(setting.default).value,
+  ) == :list([pool[0], pool[2_000]])
+}
+
 // The people are all in sales, and none has a preference or a restriction.
 fn large_org(setting: Setting) -> Hierarchy {
   var org = Hierarchy.new()
@@ -77,9 +97,10 @@ test "a preview shares whichever long restriction it blames, before or after the
     (Setting.number(-1, :up), :only_numbers(List.filled_by(8_000, at => at)), :number(-1)),
     (Setting.choice(pool, pool[0], :up), :only_choices(pool[1..]), :choice(pool[0])),
     (Setting.list(["other"], :nearest), :only_members(pool), :list(["other"])),
+    (Setting.list([pool[0]], :nearest), :ban_members(pool), :list([pool[0]])),
   ]
 
-  (setting, long, forbidden) = cases[each(0..3)]
+  (setting, long, forbidden) = cases[each(0..cases.size)]
   var org = large_org(setting)
   is_clash = each(false, true)
   if is_clash { org.restrict("sales", "setting", :force(forbidden)) }
