@@ -1,6 +1,7 @@
 // Laws that are about more than one call. This file is only here for their proofs.
 
-import ./limits { Change, Clash, Hierarchy, Impact, Outcome, Restriction, Step, Value }
+import ./core/hierarchy { history_is_forgotten }
+import ./limits { Change, Clash, Hierarchy, Impact, Outcome, Restriction, Rule, Step, Value }
 
 // A preference that was in effect is back in effect once a restriction has come and gone.
 pub fn lifting_brings_back(
@@ -21,6 +22,32 @@ pub fn lifting_brings_back(
   org.lift(level, setting, restriction) catch _ { return none }
   resolution = org.resolve(person, setting) catch _ { return none }
   resolution.value
+}
+
+// Once a new ban, or any other new restriction, has been lifted, everyone has the value and the
+// explanation, or the clash, that they had before it.
+pub fn lifting_undoes(edit org: Hierarchy, level: Text, setting: Text, restriction: Restriction) {
+  spec is_new = not (old org).imposes(setting, Rule { level, restriction })
+
+  claim succeeds == (old org).accepts(level, setting, :add(restriction))
+  claim if succeeds and is_new {
+    every person: Text {
+      if org.has_level(person) {
+        org.outcome(person, setting) == (old org).outcome(person, setting)
+      }
+    }
+  }
+
+  org.restrict(level, setting, restriction)
+  org.lift(level, setting, restriction)
+  prove if is_new { org.keeps_levels_of(old org) }
+  prove every person: Text {
+    if is_new and org.has_level(person) {
+      org.outcome(person, setting) == (old org).outcome(person, setting)
+    }
+  } by {
+    history_is_forgotten(org, old org, person, setting)
+  }
 }
 
 // A preview names a person just when making the change alters their value, and what it shows for

@@ -54,6 +54,13 @@ internal fn Allowed.narrowed(self, restriction: Restriction) -> Allowed? {
     (result is some(left) and left.has(value)) == (@has(value) and restriction.has(value))
   }
 
+  // No ban is forgotten.
+  claim if result is some(:lists(left)) {
+    self is :lists(lists) and every member: Text {
+      left.is_banned(member) == (lists.is_banned(member) or restriction.bans(member))
+    }
+  }
+
   match (self, restriction) {
     (_, :force(value)) => if @permits(value) { :forced(value) } else { none }
     (:forced(value), _) => if restriction.permits(value) { :forced(copy value) } else { none }

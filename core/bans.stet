@@ -19,6 +19,11 @@ pub fn Bans.adding(self, banned: [Text]) -> Bans {
 
   var layers = copy @layers, newest = Set.of(banned)
   while layers.last() is some(last) and last.size <= 2 * newest.size {
+    invariant every member: Text {
+      (newest.has(member) or layers.any(layer => layer.has(member)))
+        == (@has(member) or banned.has(member))
+    }
+
     newest.add_all(last.value)
     _ = layers.pop()
   }

@@ -6,7 +6,7 @@ import ./clash { Clash, are_contradictory }
 import ./problem { Problem }
 import ./replacement { replacement }
 import ./resolution { Adjustment, Resolution }
-import ./restriction { Rule, Value }
+import ./restriction { Rule, Value, is_banned_by }
 import ./setting { Setting }
 
 // Each stage is what the rules before that position allow, which is kept to explain adjustments.
@@ -18,6 +18,7 @@ pub type Limits {
 } where stages.size == rules.size + 1 and shared_rules.size == rules.size
   claim every at, rule in @shared_rules { rule.value == @rules[at] }
   claim are_stages_of(@stages, @setting, @rules)
+  claim offers_nothing_banned(@stages[@rules.size], @rules)
 
 // Combines rules that are listed from the highest level down. Their order decides how things are
 // explained, and not what's legal.
@@ -44,6 +45,9 @@ internal fn Limits.of_checked(setting: Setting, rules: [Rule]) -> Limits fails C
   var stages: List<Allowed> = [Allowed.everything(setting.kind)]
   for at, rule in rules {
     invariant stages.size == at + 1 and are_stages_of(stages, setting, rules)
+    invariant if stages[at] is :lists(lists) {
+      every member: Text { lists.is_banned(member) == is_banned_by(member, rules[..at]) }
+    }
 
     left = stages[at].narrowed(rule.restriction) else fail Clash.among(setting.kind, rules)
     stages.push(left)
@@ -59,12 +63,15 @@ internal fn Limits.of_checked(setting: Setting, rules: [Rule]) -> Limits fails C
 // The legal values, as a form would need them to offer a slider or a menu.
 pub fn Limits.allowed(self) -> read Allowed {
   claim every value: Value { result.has(value) == @is_legal(value) }
+  claim offers_nothing_banned(result, @rules)
 
   @stages[@rules.size]
 }
 
 // The members that any of the rules bans, in the order that they were first banned.
 pub fn Limits.banned(self) -> Set<Text> {
+  claim every member: Text { result.has(member) == is_banned_by(member, @rules) }
+
   var banned = Set<Text>()
   for rule in @rules {
     if rule.restriction is :ban_members(members) { banned.extend(members) }
@@ -84,6 +91,11 @@ pub fn Limits.resolve(self, wanted: Value) -> Resolution fails Problem {
   claim succeeds == @setting.kind.has(wanted)
   claim if succeeds {
     result.wanted == wanted and result.is_right_for(@setting, @rules)
+  }
+
+  // Nobody gets a banned member.
+  claim if succeeds and result.value is :list(members) {
+    every member in members { not is_banned_by(member, @rules) }
   }
 
   @setting.kind.check_value(wanted)
@@ -114,6 +126,11 @@ pub fn Limits.resolve(self, wanted: Value) -> Resolution fails Problem {
 }
 
 pub spec fn Limits.is_legal(self, value: Value) -> Bool { @setting.kind.is_legal(value, @rules) }
+
+pub spec fn offers_nothing_banned(allowed: Allowed, rules: [Rule]) -> Bool {
+  :lists(lists) = allowed else return true
+  every member: Text { not (lists.offers(member) and is_banned_by(member, rules)) }
+}
 
 spec fn are_stages_of(stages: [Allowed], setting: Setting, rules: [Rule]) -> Bool {
   stages.size <= rules.size + 1 and every at, stage in stages {

@@ -268,6 +268,11 @@ pub fn Hierarchy.resolve(self, level: Str, setting: Str) -> Resolution fails Pro
   // Nobody gets a value that their own level, or any level above it, forbids.
   claim if succeeds { @is_legal(level, setting, result.value) }
 
+  // Nobody gets a member that's banned at their level or above it.
+  claim if succeeds and result.value is :list(members) {
+    every member in members { not @is_banned(level, setting, member) }
+  }
+
   // Nobody is refused a value while there's a legal one, or blamed for a clash without cause.
   claim every value: Value {
     if @is_legal(level, setting, value) { succeeds }
@@ -414,6 +419,12 @@ pub spec fn Hierarchy.binds(self, level: Str, setting: Str, rule: Rule) -> Bool 
 pub spec fn Hierarchy.is_legal(self, level: Str, setting: Str, value: Value) -> Bool {
   @knows(level, setting) and @entries[setting].setting.kind.has(value) and every rule: Rule {
     if @binds(level, setting, rule) { rule.restriction.has(value) }
+  }
+}
+
+pub spec fn Hierarchy.is_banned(self, level: Str, setting: Str, member: Text) -> Bool {
+  any rule: Rule {
+    @binds(level, setting, rule) and rule.restriction.bans(member)
   }
 }
 

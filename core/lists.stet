@@ -24,6 +24,11 @@ pub spec fn Lists.has(self, members: [Text]) -> Bool {
     and every member in members { @admits(member) }
 }
 
+// Whether there's a pool, and the member is in it.
+pub spec fn Lists.offers(self, member: Text) -> Bool { @pool is some(pool) and pool.has(member) }
+
+internal spec fn Lists.is_banned(self, member: Text) -> Bool { @bans.has(member) }
+
 pub fn Lists.permits(self, members: [Text]) -> Bool {
   claim result == @has(members)
 
@@ -62,6 +67,9 @@ internal fn Lists.banning(self, banned: [Text]) -> Lists? {
 // ban would cost a copy of the pool.
 internal fn Lists.trim_pool(edit self) {
   claim every members: List<Text> { @has(members) == (old self).has(members) }
+  claim every member: Text {
+    if (old self).is_banned(member) { not @offers(member) }
+  }
 
   if not @bans.is_empty() and @pool is some(pool) {
     @pool = Frozen.of(pool.filter(member => not @bans.has(member)))

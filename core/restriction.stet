@@ -67,6 +67,14 @@ pub spec fn satisfies(value: Value, rules: [Rule]) -> Bool {
   every rule in rules { rule.restriction.has(value) }
 }
 
+pub spec fn Restriction.bans(self, member: Text) -> Bool {
+  self is :ban_members(banned) and banned.has(member)
+}
+
+pub spec fn is_banned_by(member: Text, rules: [Rule]) -> Bool {
+  any rule in rules { rule.restriction.bans(member) }
+}
+
 Value is Shown {
   fn text(self) -> Text {
     match self {
