@@ -40,7 +40,10 @@ demo/main.stet goes on to choices, lists and clashes. Build it with
 |-|-|-|
 | `Setting.number(default, policy)` | `:number(90)`, for any Int | `:at_least(5)`, `:at_most(60)`, `:step(15, origin: 0)`, `:only_numbers([30, 60])` |
 | `Setting.choice(options, default, policy)` | `:choice("team")` | `:only_choices(["private", "team"])` |
-| `Setting.list(default, policy)` | `:list(["vim"])` | `:require_members(["audit"])`, `:only_members(["audit", "vim"])` |
+| `Setting.list(default, policy)` | `:list(["vim"])` | `:require_members(["audit"])`, `:only_members(["audit", "vim"])`, `:ban_members(["torrent"])` |
+
+A ban keeps out just the members that it names, and bans add up. Banning a member that's required, or
+that's in a forced list, is a clash, so preview it first.
 
 A preference that's permitted is used as it is. Any other is moved by the setting's policy. A
 choice's options are declared from lowest to highest, and distance is counted in positions.
@@ -64,7 +67,7 @@ takes the closest one above it, or else the default.
 | `preview(level, setting, change)` | Lists the levels whose value the change would alter, each with its `before` and `after`. |
 | `prefer(level, setting, value)`, `preference(level, setting)`, `clear_preference(level, setting)` | Saves, reads or forgets a level's own preference. |
 | `resolve(level, setting)` | Returns the effective `value`, what was `wanted`, and the `adjustments` between them, each with its `rule`, `from` and `to`. |
-| `limits(level, setting)` | Returns the combined `Limits`. Its `permits(value)` tests a value, and its `allowed()` gives what a slider or a menu should offer. |
+| `limits(level, setting)` | Returns the combined `Limits`. Its `permits(value)` tests a value, its `allowed()` gives what a slider or a menu should offer, and its `banned()` gives the set of banned members. |
 | `rules(level, setting)` | Lists each `restriction` that binds a level, with the `level` that imposes it. |
 | `clashes()` | Lists each setting and level at which the legal values run out. |
 | `parent_of(level)`, `children_of(level)`, `top_levels()` | Reads the chart. The lists are in the order that the levels were added, which a move never changes. |
@@ -144,6 +147,9 @@ bench/reorganize.stet, 10,000 of them among 100,000 people take about 30 ms toge
 a takeover of everyone peaks at 55 MB. A merge takes time for each level directly under the one that
 goes, and a preview for each setting of each level that's moved or taken along.
 
+In bench/bans.stet, resolving a list of 100,000 members under a ban of 50,000 takes about 40 ms.
+Members can be banned one at a time: resolving under 8,000 separate bans takes about 15 ms.
+
 In either preview, people who want the same value under the same rules share one explanation,
 whether they inherit that value or each saved it. Each further one costs 100 to 200 bytes. But an
 affected person who wants a value that nobody else under those rules does, or who has restrictions of
@@ -179,6 +185,8 @@ These hold for every hierarchy, and for the whole range of Int.
 
 Values
 - An effective value satisfies every restriction at its level and at each level above.
+- Nobody gets a member that's banned at their level or above it. `banned()` has just those members,
+  and a `pool` in `allowed()` has none of them.
 - A lower level never widens a limit: what's legal for it is legal for every level above it.
 - What a level wants is its own preference, or else the closest one above it, or else the default.
 - What's wanted is used whenever it's legal. Otherwise no legal value suits the policy better than
@@ -205,6 +213,8 @@ Changes
   restriction in force and in order. Nothing else adds or removes one, except removing its level.
   `restrict` never makes a value legal, and `lift` never makes one illegal. A change that leaves the
   same restrictions in force alters nobody's value or explanation.
+- Adding a ban, or any restriction that the level didn't have, and then lifting it, leaves everyone
+  with the value and the explanation, or the clash, that they had before.
 - Only `prefer`, `clear_preference` and removing its level change a preference. One that was in
   effect is in effect again after a restriction has been added and lifted.
 - Levels and settings are stored as they're given. No later call alters or loses a setting, and only
@@ -238,10 +248,11 @@ calls that fail.
 - Which clash is blamed when several end at the same rule, and the order of its rules and levels.
 - The order of a preview and of `clashes`, and that `children_of` and `top_levels` list each level
   once, in order.
-- That the numbers or choices in `allowed()` are in order, with no repeats.
+- That the numbers or choices in `allowed()` are in order, with no repeats, and the order of
+  `banned()`.
 - Which `Problem` a mistake fails with, and the wording of the messages.
-- That two long lists combine in linear time, and that a pool or an inherited rule isn't copied for
-  each rule or person.
+- That two long lists combine in linear time, and that a pool, a ban or an inherited rule isn't
+  copied for each rule or person.
 - That people who are alike cost a preview little memory, and that it keeps no explanation for those
   it doesn't affect.
 - That a transfer or a leaver doesn't cost a pass over everybody.
