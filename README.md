@@ -181,24 +181,25 @@ Some costs grow faster than the input:
   a reorganization's preview, at a depth of about 5,000.
 
 ## What's proved
-These hold for every hierarchy, and for the whole range of Int.
+These hold for every hierarchy, and for the whole range of Int. A rule *binds* the level that imposes
+it and all those under it. A value is *legal* for a level if it satisfies every rule that binds it.
 
 Values
 - An effective value satisfies every restriction at its level and at each level above.
-- Nobody gets a member that's banned at their level or above it. `banned()` has just those members,
-  and a `pool` in `allowed()` has none of them.
+- Nobody gets a member that's banned at their level or above it. `banned()` has all of those
+  members and no others, and a `pool` in `allowed()` has none of them.
 - A lower level never widens a limit: what's legal for it is legal for every level above it.
 - What a level wants is its own preference, or else the closest one above it, or else the default.
-- What's wanted is used whenever it's legal. Otherwise no legal value suits the policy better than
-  the one that's given. For a list, that's about which members it has, and not their order.
-- The adjustments lead from what was wanted to the effective value. Each names a rule that binds the
-  level, and is the highest one that forbids the value before it. The value after it is what the
-  policy chooses under that rule and those above it.
+- What's wanted is used whenever it's legal. Otherwise the level gets the legal value that suits the
+  policy best. For a list, this covers which members it has, and not their order or repeats.
+- The adjustments lead from what was wanted to the effective value. Each names the highest of the
+  level's rules that forbids its `from`. Its `to` is what the policy chooses under that rule and
+  those above it.
 
 Clashes
-- `resolve` fails with a clash exactly when no value is legal. The rules that it blames bind that
-  level and leave no value between them, and without any one of them the rest would leave one. No
-  other clash ends at a higher rule.
+- `resolve` fails with a clash exactly when no value is legal. The rules that it blames all bind that
+  level. Together they leave no value, and without any one of them the rest would leave one. Reading
+  from the top down, no rule is blamed that comes after the values have run out.
 - `clashes` reports each setting and level that has no legal value, unless its parent has none
   either. It reports each once, with the clash that `resolve` gives, and nothing else. So whoever
   has no value is at or under a report.
@@ -207,16 +208,19 @@ Clashes
 
 Changes
 - A preview lists each level whose value the change would alter, once, and no others. Its `before`
-  and `after` are what `resolve` gives before and after `apply`, with every adjustment, so sharing
-  never shows anyone an explanation that differs from their own. It fails just when `apply` would.
+  and `after` are what `resolve` gives that level before and after `apply`, with the same
+  explanation. It fails just when `apply` would.
 - `restrict`, `lift` and `apply` make the one change that they're given, and leave every other
-  restriction in force and in order. Nothing else adds or removes one, except removing its level.
-  `restrict` never makes a value legal, and `lift` never makes one illegal. A change that leaves the
+  restriction in force and in order. Nothing else adds or removes one, except that a level's
+  restrictions go with it when it's removed or merged into another.
+- `restrict` never makes a value legal, and `lift` never makes one illegal. A change that leaves the
   same restrictions in force alters nobody's value or explanation.
-- Adding a ban, or any restriction that the level didn't have, and then lifting it, leaves everyone
-  with the value and the explanation, or the clash, that they had before.
-- Only `prefer`, `clear_preference` and removing its level change a preference. One that was in
-  effect is in effect again after a restriction has been added and lifted.
+- If a level adds a new ban or other restriction and then lifts it, everyone has the value and the
+  explanation, or the clash, that they had before. This isn't so if the level already had that
+  restriction, since one lift removes it however often it was added.
+- Only `prefer` and `clear_preference` change a preference, except that it goes with its level in the
+  same way as a restriction. One that was in effect is in effect again after a restriction has been
+  added and lifted.
 - Levels and settings are stored as they're given. No later call alters or loses a setting, and only
   `reorganize` moves or removes a level.
 - A call that changes a Hierarchy succeeds exactly when its names, its value, its restrictions or
@@ -225,27 +229,33 @@ Changes
 Reorganizations
 - `reorganize` leaves the levels and the parents that its steps call for, or fails with the number
   and the reason of the first step that's refused. No level is ever under itself.
-- The levels that remain keep their own restrictions and preferences, and a name that isn't a level
-  has none. A level's rules, value, explanation and clash depend only on the shape, the setting and
-  the levels' own restrictions and preferences, so they're those of a hierarchy built afresh.
+- The levels that remain keep their own restrictions and preferences. Nothing is left of those of a
+  level that was removed or merged into another.
+- Each level has the rules, value, explanation and clash that it would have in a hierarchy built
+  afresh in the new shape, with the same settings, restrictions and preferences.
 - `preview_reorganization` lists each setting and remaining level whose value would be altered,
   once, and no others. Its `before` and `after` are what `resolve` gives before and after
   `reorganize`. It fails just when `reorganize` would, with the same refusal.
 - `parent_of`, `children_of` and `top_levels` name just the levels that are in those places.
 
+Both previews compare values only. They leave out a level whose limits change while its value stays
+the same, and one that has no value both before and after. So an empty preview doesn't mean that no
+limit is lost.
+
 No index is out of range, and no arithmetic overflows, short of a count of calls passing 2^63.
 
-The proofs stop in three places. They take what each restriction means (`Restriction.has`) and what
-each step means (core/chart.stet) as their definitions. They trust the standard library, including
+The proofs stop in three places. They take as given what each restriction, policy and step means
+(`Restriction.has`, `Setting.prefers` and core/chart.stet). They trust the standard library, including
 its sorts. And they're about calls that return, so they say nothing of time or memory.
 
 ## What's only tested
 These are tested by examples, and most are also compared with a slow model over generated histories.
 A history has several settings, gains levels and settings as it goes, is reorganized, and includes
 calls that fail.
-- What each restriction and each step means.
+- What each restriction, policy and step means.
 - The order and the repeats of a repaired list.
-- Which clash is blamed when several end at the same rule, and the order of its rules and levels.
+- Which rules are blamed when the last of them clashes with several sets of rules above it, and the
+  order of a clash's rules and levels.
 - The order of a preview and of `clashes`, and that `children_of` and `top_levels` list each level
   once, in order.
 - That the numbers or choices in `allowed()` are in order, with no repeats, and the order of
