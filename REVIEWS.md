@@ -63,3 +63,71 @@ The notes or README.md give each of these, or they follow from what's there. I t
    clash is mended.
 7. **An explanation holds the whole list twice for each ban that changes it.** Resolving 100,000
    members under 200 separate bans of members that Bob has takes 4 s and 2 GB.
+
+## 2027-01-08, a second look at the same code (824b521)
+I found no wrong answer, panic or lost data. I found one bug of memory and one of time. The code hasn't
+changed, so the two bugs above are still open.
+
+### What I tried
+I added the package to a project of my own with `stet add`, and looked where the last review didn't.
+These all behaved:
+- README.md's three examples, which print what they say.
+- 200,000 random chains of number rules, half of them with values out to both ends of Int, against a
+  model with unbounded integers. I compared what a form is offered (first, last, stride, floor, ceiling
+  and listed numbers) and the text of each explanation, and checked that each clash is real and minimal.
+- 20,000 rounds of previews and resolves on one hierarchy from several threads, and copies of a
+  hierarchy and of its limits that were kept while the original changed.
+- Forging or editing a Setting, which doesn't compile, and editing a shared pool, which edits a copy.
+- Empty, blank and non-ASCII names, a chain a million levels deep, and 200 settings for 50,000 people.
+
+Then I measured time and peak memory while changing who has rules of their own.
+
+### Bugs
+**1. A preview that lists nobody takes 11 GB, when teams have rules of their own.**
+- Input: Acme has the teams T0 to T3999 under it, with five people in each. A list setting has the
+  default [app0, app1] and the nearest policy. Acme allows only the members app0 to app4999, in one
+  restriction, and each team bans [game]. Nobody has a preference. Preview Acme banning [miner].
+- Right answer: an empty preview, in tens of MB. README.md describes 10,000 levels with rules of their
+  own under a pool of 5,000, and the only copies it warns of there are of the rules that a listed level
+  blames. This preview lists none. It also says that a pool, a ban or an inherited rule isn't copied
+  for each rule or person.
+- What it did: it gave an empty preview, and peaked at **10.8 GB**. That's 2.7 MB a team, so README.md's
+  10,000 would need about 27 GB. I didn't run that, since it's more than I had.
+
+| The same, but | Time | Peak memory |
+|-|-:|-:|
+| As above | 12 s | **10.8 GB** |
+| One person in each team bans [game], in place of the team | 4 s | 11 MB |
+| Nobody bans [game] | 32 ms | 9 MB |
+| 1,000 teams | 4 s | **2.7 GB** |
+| 500 teams, and Acme has one ban of 50,000 members in place of the pool | 11 s | **7.3 GB** |
+| Preview moving Acme under another top level that bans [miner] | 13 s | **10.8 GB** |
+
+**2. Previewing one person's restriction takes time for everyone else who has ever had one.**
+- Input: Acme has D0 to D199 under it, and P0 to P99999 are spread evenly under those. A number setting
+  has the default 30 and the nearest policy. For each person in turn, preview adding `:at_most(20)` at
+  that person, and then add it.
+- Right answer: each preview lists that one person, and all of them take a second or so together.
+  README.md tells callers to preview a restriction first. Its costs for levels with rules of their own
+  are about combining their rules, and the other people's rules have no bearing on this preview. While
+  nobody has a restriction, 10,000 of these previews take 19 ms.
+- What it did: it listed one level each time, and took **241 seconds**, against 33 ms without the
+  previews. With 10,000 people it took 2.4 s. If each restriction is lifted again at once, so that none
+  is in force at any preview, it still takes **144 seconds**.
+
+### For the owner to decide
+The notes or README.md give each of these, or they follow from what's there. I tried each one.
+1. **A ban that wasn't split into members looks right, and bans neither.** A ban of the one member
+   "torrent, miner" reads "Acme bans the members [torrent, miner]", exactly as the real ban does, and
+   Ann keeps torrent. Should a message quote a member that has a comma in it?
+2. **Resolving everyone's list pays for a long ban once for each person.** Under one ban of 50,000
+   members, resolving a two-member list for each of 50,000 people takes 203 s, while a preview that
+   lists them all takes 53 ms. Should there be a call that resolves a whole branch?
+3. **Under the reset policy, requiring one member replaces people's whole lists.** When Acme requires
+   [audit], Ann's [vim, git] becomes [mail, chat, audit], until she saves a list with audit in it or
+   the rule is lifted. Should a missing member just be added?
+4. **Two levels that force the same members in different orders leave their people with no list.** Acme
+   forces [mail, chat], Finance forces [chat, mail], and Ann's `resolve` fails with a clash.
+5. **An explanation can leave out the rule that cost the most.** Acme allows only 10 or 90, and Finance
+   at most 60. Ann reads "90 became 10 because Finance allows at most 60", and nothing tells her why she
+   can't have 60.
