@@ -57,3 +57,17 @@ test "a rule reads as a sentence" {
     expect "{Rule { level: "acme", restriction }}" == sentence
   }
 }
+
+test "an item of a list is quoted only where it could be misread" {
+  members = Value.list(["", "a]", `say "hi"`, `a\b`, `a\b,c`, "Visual Studio"])
+  expect "{members}" == `["", "a]", "say \"hi\"", a\b, "a\\b,c", Visual Studio]`
+  expect "{Value.list([])}" == "[]"
+
+  rule = Rule { level: "Acme", restriction: :only_choices(["low", "high, audited"]) }
+  expect "{rule}" == `Acme allows only [low, "high, audited"]`
+}
+
+test "a choice that's shown by itself is never quoted" {
+  expect "{Value.choice("high, audited")}" == "high, audited"
+  expect "{Restriction.force(:choice("high, audited"))}" == "forces high, audited"
+}

@@ -152,3 +152,18 @@ test "in a caller's own chain, a pool below a ban doesn't bring the member back"
   ])
   expect combined.resolve(:list(["vim", "torrent", "vim"])).value == :list(["vim", "vim"])
 }
+
+test "a ban of a member that wasn't split or trimmed doesn't read as the one that was meant" {
+  var org = acme()
+  org.prefer("Ann", "plugins", :list(["vim", "torrent", "miner"]))
+  unsplit = Restriction.ban_members(["torrent, miner"])
+  org.restrict("Acme", "plugins", unsplit)
+  expect org.rules("Ann", "plugins").map(rule => "{rule}")
+    == [`Acme bans the members ["torrent, miner"]`]
+  expect plugins(org, "Ann") == "[vim, torrent, miner]"
+
+  org.apply("Acme", "plugins", :replace(unsplit, :ban_members(["torrent", " miner"])))
+  expect plugins(org, "Ann")
+    == "[vim, miner] ([vim, torrent, miner] became [vim, miner] "
+      + `because Acme bans the members [torrent, " miner"])`
+}
