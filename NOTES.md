@@ -26,6 +26,7 @@ None.
 12. A transfer or a leaver doesn't cost a pass over everybody.
 13. I never get a member that's banned at my level or above it.
 14. Lifting a ban gives me back what I had before it.
+15. Two different lists never read the same.
 
 ## Other rules that a user would notice
 - A restriction that causes a clash is stored, so that a department can't block the organization's
@@ -58,7 +59,6 @@ None.
 - `Limits.combine` refuses a mistake in any rule, even if the rules above it already clash.
 - A repaired list keeps the order and the repeats of what stays. Missing members go at the end, in the
   order that they were required.
-- Messages don't quote a list's members, so the lists `["a, b"]` and `["a", "b"]` read the same.
 - Names are compared exactly, and a level's name is unique in its whole hierarchy. There may be
   several top levels.
 - A step whose two names are both unknown is refused for the first.

@@ -45,6 +45,13 @@ demo/main.stet goes on to choices, lists and clashes. Build it with
 A ban keeps out just the members that it names, and bans add up. Banning a member that's required, or
 that's in a forced list, is a clash, so preview it first.
 
+Members are stored and compared exactly as they're given, so settle on one spelling for each before
+you pass it in. A ban of `torrent` leaves `Torrent`, and a ban of the one member `torrent, miner`
+leaves both. To make such a slip visible, a message puts a list's item in double quotes if it's empty,
+begins or ends with a space, or has a comma, a square bracket or a double quote in it, as in
+`Acme bans the members ["torrent, miner"]`. Inside the quotes, a backslash goes before each double
+quote and each backslash. A choice that's shown by itself isn't quoted.
+
 A preference that's permitted is used as it is. Any other is moved by the setting's policy. A
 choice's options are declared from lowest to highest, and distance is counted in positions.
 
@@ -261,6 +268,7 @@ calls that fail.
 - That the numbers or choices in `allowed()` are in order, with no repeats, and the order of
   `banned()`.
 - Which `Problem` a mistake fails with, and the wording of the messages.
+- That two different lists never read the same.
 - That two long lists combine in linear time, and that a pool, a ban or an inherited rule isn't
   copied for each rule or person.
 - That people who are alike cost a preview little memory, and that it keeps no explanation for those

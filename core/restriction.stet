@@ -106,4 +106,16 @@ Rule is Shown {
   fn text(self) -> Text { "{@level} {@restriction}" }
 }
 
-fn bracketed(items: [Text]) -> Text { "[{items.join(", ")}]" }
+fn bracketed(items: [Text]) -> Text { "[{items.map(item => list_item(item)).join(", ")}]" }
+
+const list_punctuation = ascii_set(`,[]"`)
+
+// Quotes an item that could be misread, so that two different lists never read the same.
+fn list_item(item: Str) -> Text {
+  has_outer_space = item.starts_with(" ") or item.ends_with(" ")
+  if item.is_empty() or has_outer_space or item.find_in(list_punctuation) is not none {
+    return `"` + item.replace(`\`, `\\`).replace(`"`, `\"`) + `"`
+  }
+
+  item
+}
