@@ -99,8 +99,9 @@ pub fn Limits.resolve(self, wanted: Value) -> Resolution fails Problem {
   }
 
   @setting.kind.check_value(wanted)
-  var resolution = Resolution { wanted, value: wanted, adjustments: [] }
+  var resolution = Resolution { wanted, value: wanted, adjustments: [] }, index = wanted.index()
   for at, rule in @shared_rules {
+    invariant resolution.value.is_indexed_by(index)
     invariant resolution.wanted == wanted and @stages[at].has(resolution.value)
     invariant resolution.is_explained_by(@rules)
     invariant resolution.blames_fairly(@setting, @rules)
@@ -114,12 +115,15 @@ pub fn Limits.resolve(self, wanted: Value) -> Resolution fails Problem {
       left.has(value) == (@stages[at].has(value) and rule.restriction.has(value))
     }
 
-    if left.permits(resolution.value) { continue }
+    // The rules above permit the value, so this rule and `left` agree on it.
+    verdict = rule.restriction.quick_verdict(resolution.value, index)
+    if verdict else left.permits(resolution.value) { continue }
 
     // This starts again from the preference, since rounding an adjusted value would let it drift.
     to = replacement(@setting, left, wanted)
     resolution.adjustments.push(Adjustment { rule, from: resolution.value, to })
     resolution.value = to
+    index = resolution.value.index()
   }
 
   resolution

@@ -53,6 +53,33 @@ pub fn Restriction.permits(self, value: Value) -> Bool {
   }
 }
 
+// A list's members, for `quick_verdict` to look in. Any other value has none.
+internal fn Value.index(self) -> Set<Text> {
+  claim @is_indexed_by(result)
+
+  if self is :list(members) { Set.of(members) } else { Set() }
+}
+
+internal spec fn Value.is_indexed_by(self, index: Set<Text>) -> Bool {
+  :list(members) = self else return true
+  every member: Text { index.has(member) == members.has(member) }
+}
+
+// Whether a list satisfies this restriction, found without a pass over the list. Returns none
+// unless the restriction names members, and is the shorter of the two.
+internal fn Restriction.quick_verdict(self, value: Value, index: Set<Text>) -> Bool? {
+  proved require value.is_indexed_by(index)
+  claim if result is some(verdict) { verdict == @has(value) }
+
+  :list(members) = value else return none
+  match self {
+    :only_members(pool) if pool.size < members.size => Set.of(pool).has_all(index)
+    :require_members(needed) if needed.size < members.size => needed.all(one => index.has(one))
+    :ban_members(banned) if banned.size < members.size => not banned.any(one => index.has(one))
+    else => none
+  }
+}
+
 fn has_all(items: [Text], sought: [Text]) -> Bool {
   lookup = Set.of(items)
   sought.all(one => lookup.has(one))
