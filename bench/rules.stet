@@ -3,7 +3,9 @@
 
 import limits { Hierarchy, Setting }
 
-type Scenario = long_list | long_list_with_one_banned
+const departments = 200
+
+type Scenario = long_list | long_list_with_one_banned | own_caps | own_caps_lifted
 
 fn numbered(stem: Str, count: Size) -> List<Text> { List.filled_by(count, at => "{stem}{at}") }
 
@@ -12,6 +14,11 @@ fn acme(setting: Str, declaration: Setting) -> Hierarchy {
   org.declare(setting, declaration)
   org.add_level("Acme", under: none)
   org
+}
+
+fn add_people(edit org: Hierarchy, count: Size) {
+  for department in numbered("D", departments) { org.add_level(department, under: "Acme") }
+  for at, person in numbered("P", count) { org.add_level(person, under: "D{at % departments}") }
 }
 
 fn ban_each(edit org: Hierarchy, members: [Text]) {
@@ -42,10 +49,30 @@ fn resolve_long_list(banned: [Text]) {
   )
 }
 
+fn preview_own_caps(is_lifted: Bool) {
+  people = numbered("P", 100_000)
+  var org = acme("timeout", Setting.number(30, :nearest))
+  add_people(edit org, people.size)
+  report(
+    () => people.count(person => {
+      impacts = org.preview(person, "timeout", :add(:at_most(20)))
+      org.restrict(person, "timeout", :at_most(20))
+      if is_lifted { org.lift(person, "timeout", :at_most(20)) }
+      impacts is [impact]
+        and impact.level == person
+        and impact.before.value() == :number(30)
+        and impact.after.value() == :number(20)
+    }),
+    count => "{count} right previews",
+  )
+}
+
 fn Scenario.run(self) {
   match self {
     :long_list => resolve_long_list([])
     :long_list_with_one_banned => resolve_long_list(["m5"])
+    :own_caps => preview_own_caps(is_lifted: false)
+    :own_caps_lifted => preview_own_caps(is_lifted: true)
   }
 }
 

@@ -10,6 +10,8 @@ import threading
 SCENARIOS = {
     "long_list": ("the right list, blaming []", 2_000, None),
     "long_list_with_one_banned": ('the right list, blaming ["Acme bans the members [m5]"]', 2_000, None),
+    "own_caps": ("100000 right previews", 3_000, None),
+    "own_caps_lifted": ("100000 right previews", 3_000, None),
 }
 BYTES_PER_RSS_UNIT = 1 if sys.platform == "darwin" else 1024
 SECONDS_TO_WAIT = 20
