@@ -1,7 +1,7 @@
 // What mustn't multiply in the time that a call takes. Each test has two things that are large, at
 // sizes where their product goes over a test's time limit.
 
-import limits { Limits, ListPolicy, Restriction, Rule, Setting, Value }
+import limits { Change, Hierarchy, Limits, ListPolicy, Restriction, Rule, Setting, Value }
 
 fn numbered(stem: Str, count: Size) -> List<Text> { List.filled_by(count, at => "{stem}{at}") }
 
@@ -49,4 +49,39 @@ test "once it's combined, a long rule doesn't cost a pass over it for each short
   combined = Limits.combine(Setting.list([], :nearest), rules)
   wanted = Value.list(["a", "b"])
   for _ in 0..20_000 { expect combined.resolve(wanted).value == wanted }
+}
+
+// Ann and Bo are in sales, under acme. Legal is under acme too, and globex is at the top.
+fn two_companies() -> Hierarchy {
+  var org = Hierarchy.new()
+  org.declare("plugins", Setting.list(["a", "b"], :nearest))
+  for top in ["acme", "globex"] { org.add_level(top, under: none) }
+  for department in ["sales", "legal"] { org.add_level(department, under: "acme") }
+  for person in ["ann", "bo"] { org.add_level(person, under: "sales") }
+  org
+}
+
+type Clutter = one_long_rule | many_levels | many_lifted
+
+fn Clutter.add_under(self, edit org: Hierarchy, parent: Str) {
+  count = if self == :one_long_rule { 1 } else { 50_000 }
+  restriction = Restriction.ban_members(numbered("m", 500_000 / count))
+  for level in numbered("other ", count) {
+    org.add_level(level, under: parent)
+    org.restrict(level, "plugins", restriction)
+    if self == :many_lifted { org.lift(level, "plugins", restriction) }
+  }
+}
+
+test "a preview costs nothing for the rules of levels that are neither above nor under it" {
+  var org = two_companies()
+  (own, other) = (Restriction.ban_members(["a"]), Restriction.ban_members(["b"]))
+  org.restrict("ann", "plugins", own)
+  each(Clutter.all).add_under(edit org, each("sales", "legal", "globex"))
+
+  changes: List<Change> = [:add(other), :lift(own), :replace(own, other)]
+  for _ in 0..3_000 {
+    for change in changes { expect org.preview("ann", "plugins", change).size == 1 }
+    expect org.preview_reorganization([:move("bo", under: "ann")]).size == 1
+  }
 }
