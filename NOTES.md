@@ -27,6 +27,8 @@ None.
 13. I never get a member that's banned at my level or above it.
 14. Lifting a ban gives me back what I had before it.
 15. Two different lists never read the same.
+16. Previewing a change at one level costs nothing for the rules of levels that are neither above nor
+    under it.
 
 ## Other rules that a user would notice
 - A restriction that causes a clash is stored, so that a department can't block the organization's

@@ -10,7 +10,7 @@ import ./links { lists }
 import ./problem { Problem }
 import ./resolution { Resolution }
 import ./restriction { Restriction, Rule, Value }
-import ./rulebook { Change, Rulebook }
+import ./rulebook { Change, Edition, Rulebook }
 import ./setting { Setting }
 import ./step { Refusal, Step }
 import ./tree { Tree, ancestors_come_first, shares_ancestors }

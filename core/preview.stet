@@ -48,12 +48,13 @@ pub fn Hierarchy.preview(self, level: Str, setting: Str, change: Change) -> List
   entry = @entry(level, setting)
   proposed = entry.proposal(level, change)
 
-  var survey = Survey { tree: @tree, setting: entry.setting, current: entry.rulebook, proposed }
+  current = entry.rulebook.unchanged()
+  var survey = Survey { tree: @tree, setting: entry.setting, current, proposed }
   var impacts = List<Impact>()
   branch = @tree.branches(Set<Text>.of([level]))
   for at, link in branch {
     invariant identical(survey.tree, @tree) and identical(survey.setting, entry.setting)
-    invariant identical(survey.current, entry.rulebook) and identical(survey.proposed, proposed)
+    invariant identical(survey.current, current) and identical(survey.proposed, proposed)
     invariant names_nobody_twice(impacts) and every impact in impacts {
       any done in branch[..at] { done.level == impact.level }
     }
@@ -71,8 +72,7 @@ pub fn Hierarchy.preview(self, level: Str, setting: Str, change: Change) -> List
     chain.push(reached)
     wanted = entry.wanted_along(chain)
     proof closest_is_inherited(self, reached, setting)
-    proof rules_follow_path(@tree, entry.rulebook, reached)
-    proof rules_follow_path(@tree, proposed, reached)
+    proof edition_follows_path(@tree, entry.rulebook, current, reached)
     if survey.shift(chain, wanted) is some(Shift { before, after }) {
       impacts.push(Impact { level: reached, before, after })
     }
@@ -83,17 +83,14 @@ pub fn Hierarchy.preview(self, level: Str, setting: Str, change: Change) -> List
       any link in branch { link.level == who }
     }
   } by {
-    other_branches_keep_their_rules(@tree, entry.rulebook, proposed, level, who)
+    edition_follows_path(@tree, entry.rulebook, proposed, who)
   }
 
   impacts
 }
 
-// The rulebook as it would be after a change.
-fn Entry.proposal(self, level: Str, change: Change) -> Rulebook fails Problem {
-  var proposed = copy @rulebook
-  proposed.apply(@setting.kind, level, change)
-  proposed
+fn Entry.proposal(self, level: Str, change: Change) -> Edition fails Problem {
+  @rulebook.proposal(@setting.kind, level, change)
 }
 
 // The outcomes on either side of a change that alters a value.
@@ -104,21 +101,21 @@ type Shift { before: Frozen<Outcome>, after: Frozen<Outcome> }
 type Survey {
   tree: read Tree,
   setting: read Setting,
-  current: read Rulebook,
-  proposed: read Rulebook,
+  current: read Edition,
+  proposed: read Edition,
   cohorts: Map<Text, Cohort> = Map(),
 }
   // What's shared is what combining that level's rules afresh would give.
   claim every level, cohort in @cohorts {
-    cohort.before.is_from(@setting, @current.rules_for(@tree, level))
-      and cohort.after.is_from(@setting, @proposed.rules_for(@tree, level))
+    cohort.before.is_from(@setting, @current.along(@tree.path(level)))
+      and cohort.after.is_from(@setting, @proposed.along(@tree.path(level)))
   }
   // Nobody is handed a Shift but the one that resolving their value afresh would give.
   claim every level, cohort in @cohorts {
     every wanted, shift in cohort.shifts {
       value_of(shift.before.value) != value_of(shift.after.value)
-        and shift.before.is_from(@setting, @current.rules_for(@tree, level), wanted)
-        and shift.after.is_from(@setting, @proposed.rules_for(@tree, level), wanted)
+        and shift.before.is_from(@setting, @current.along(@tree.path(level)), wanted)
+        and shift.after.is_from(@setting, @proposed.along(@tree.path(level)), wanted)
     }
   }
 
@@ -170,7 +167,7 @@ fn Survey.has_restrictions(self, level: Str) -> Bool {
   not @current.imposed_by(level).is_empty() or not @proposed.imposed_by(level).is_empty()
 }
 
-fn Survey.combine(self, rulebook: Rulebook, chain: [Text]) -> Combined {
+fn Survey.combine(self, rulebook: Edition, chain: [Text]) -> Combined {
   Combined.of(@setting, rulebook.rules_along(chain))
 }
 
@@ -194,20 +191,21 @@ fn Combined.outcome(self, wanted: Value) -> Outcome fails Problem {
 
 // What `resolve` gives a level, as its claims say.
 pub spec fn Hierarchy.outcome(self, level: Str, setting: Str) -> Outcome? {
-  @outcome_under((try @entries.get(setting)).rulebook, level, setting)
+  entry = try @entries.get(setting)
+  outcome_of(entry.setting, entry.rulebook.rules_for(@tree, level), try @wanted_by(level, setting))
 }
 
-// What a level would get if the setting had this rulebook, and nothing else were different.
-spec fn Hierarchy.outcome_under(self, rulebook: Rulebook, level: Str, setting: Str) -> Outcome? {
+// What a level would get if the setting had these rules, and nothing else were different.
+spec fn Hierarchy.outcome_under(self, edition: Edition, level: Str, setting: Str) -> Outcome? {
   outcome_of(
     try @declared(setting),
-    rulebook.rules_for(@tree, level),
+    edition.along(@tree.path(level)),
     try @wanted_by(level, setting),
   )
 }
 
 // Whether these are just the levels whose value would be different under the proposed rulebook.
-spec fn Hierarchy.are_impacts(self, impacts: [Impact], setting: Str, proposed: Rulebook) -> Bool {
+spec fn Hierarchy.are_impacts(self, impacts: [Impact], setting: Str, proposed: Edition) -> Bool {
   (every impact in impacts { @is_impact(impact, setting, proposed) }) and every level: Text {
     if @is_affected(level, setting, proposed) {
       any impact in impacts { impact.level == level }
@@ -215,13 +213,13 @@ spec fn Hierarchy.are_impacts(self, impacts: [Impact], setting: Str, proposed: R
   }
 }
 
-spec fn Hierarchy.is_impact(self, impact: Impact, setting: Str, proposed: Rulebook) -> Bool {
+spec fn Hierarchy.is_impact(self, impact: Impact, setting: Str, proposed: Edition) -> Bool {
   @is_affected(impact.level, setting, proposed)
     and @outcome(impact.level, setting) == impact.before.value
     and @outcome_under(proposed, impact.level, setting) == impact.after.value
 }
 
-spec fn Hierarchy.is_affected(self, level: Str, setting: Str, proposed: Rulebook) -> Bool {
+spec fn Hierarchy.is_affected(self, level: Str, setting: Str, proposed: Edition) -> Bool {
   @has_level(level)
     and value_of(@outcome(level, setting)) != value_of(@outcome_under(proposed, level, setting))
 }

@@ -130,6 +130,19 @@ pub fn Rulebook.apply(edit self, kind: Kind, level: Str, change: Change) fails P
     @imposed_by(level) == (old self).imposed_by(level)
   }
 
+  own = @changed(kind, level, change)
+  @by_level.get_or_insert(level, Page { turn: @next_turn, restrictions: [] }).restrictions = own
+  @next_turn += 1
+
+  prove if change.added() is some(restriction) { @has(Rule { level, restriction }) }
+}
+
+// A level's own restrictions, as they would be after a change.
+fn Rulebook.changed(self, kind: Kind, level: Str, change: Change) -> List<Restriction>
+    fails Problem {
+  claim succeeds == @accepts(kind, level, change)
+  claim if succeeds { result == change.applied_to(@imposed_by(level)) }
+
   if change.added() is some(added) { kind.check_restriction(added) }
   var own = copy @imposed_by(level)
   if change.lifted() is some(lifted) {
@@ -137,13 +150,46 @@ pub fn Rulebook.apply(edit self, kind: Kind, level: Str, change: Change) fails P
     if not own.has(lifted) { fail :unknown_rule(Rule { level, restriction: lifted }) }
 
     // Moving it to the end would reorder the members that it adds to people's lists.
-    if change.added() == lifted { return }
+    if change.added() == lifted { return own }
     own.retain(restriction => restriction != lifted)
   }
 
   if change.added() is some(added) { own.push_unique(added) }
-  @by_level.get_or_insert(level, Page { turn: @next_turn, restrictions: [] }).restrictions = own
-  @next_turn += 1
+  own
+}
 
-  prove if change.added() is some(restriction) { @has(Rule { level, restriction }) }
+// A rulebook as it is, or as it would be after one change. It holds only what differs, so it costs
+// nothing for the other levels' restrictions.
+pub type Edition { rulebook: read Rulebook, changed_level: Str?, restrictions: List<Restriction> }
+
+pub fn Rulebook.unchanged(self) -> Edition {
+  claim every level: Text { result.imposed_by(level) == @imposed_by(level) }
+
+  Edition { rulebook: self, changed_level: none, restrictions: [] }
+}
+
+// Fails just when `apply` would.
+pub fn Rulebook.proposal(self, kind: Kind, level: Str, change: Change) -> Edition fails Problem {
+  claim succeeds == @accepts(kind, level, change)
+  claim if succeeds {
+    result.imposed_by(level) == change.applied_to(@imposed_by(level)) and every other: Text {
+      other == level or result.imposed_by(other) == @imposed_by(other)
+    }
+  }
+
+  Edition { rulebook: self, changed_level: level, restrictions: @changed(kind, level, change) }
+}
+
+pub fn Edition.imposed_by(self, level: Str) -> [Restriction] {
+  if @changed_level == level { @restrictions } else { @rulebook.imposed_by(level) }
+}
+
+pub spec fn Edition.along(self, chain: [Text]) -> [Rule] {
+  chain.flat_map(level => @imposed_by(level).map(restriction => Rule { level, restriction }))
+}
+
+pub fn Edition.rules_along(self, chain: [Text]) -> List<Rule> {
+  claim result == @along(chain)
+
+  chain.flat_map(level => @imposed_by(level).map(restriction => Rule { level, restriction }))
 }

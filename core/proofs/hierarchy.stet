@@ -17,6 +17,18 @@ proof fn rules_follow_path(tree: Tree, rulebook: Rulebook, level: Str) {
   if tree.parent(level) is some(above) { rules_follow_path(tree, rulebook, above) }
 }
 
+// An edition gives a level the same rules as a rulebook that agrees with it from there up.
+proof fn edition_follows_path(tree: Tree, rulebook: Rulebook, edition: Edition, level: Str) {
+  decreases tree.order(level) + 1
+  claim if (every top: Text {
+    if tree.is_within(level, top) { edition.imposed_by(top) == rulebook.imposed_by(top) }
+  }) {
+    edition.along(tree.path(level)) == rulebook.rules_for(tree, level)
+  }
+
+  if tree.parent(level) is some(above) { edition_follows_path(tree, rulebook, edition, above) }
+}
+
 proof fn rules_are_inherited(tree: Tree, rulebook: Rulebook, level: Str) {
   decreases tree.order(level) + 1
   claim every rule: Rule {
@@ -76,15 +88,13 @@ proof fn highest_clash_spares_heirs(org: Hierarchy, level: Str, setting: Str, cl
   }
 }
 
-proof fn nothing_is_added_below(tree: Tree, rulebook: Rulebook, chain: [Text], source: Int) {
+proof fn nothing_is_added_below(tree: Tree, rulebook: Edition, chain: [Text], source: Int) {
   require 0 <= source < chain.size, chain == tree.path(chain[chain.size - 1])
   require every at in source + 1..chain.size { rulebook.imposed_by(chain[at]).is_empty() }
   decreases chain.size
-  claim rulebook.along(chain) == rulebook.rules_for(tree, chain[source])
+  claim rulebook.along(chain) == rulebook.along(tree.path(chain[source]))
 
-  if source == chain.size - 1 {
-    rules_follow_path(tree, rulebook, chain[source])
-  } else {
+  if source < chain.size - 1 {
     nothing_is_added_below(tree, rulebook, chain[..chain.size - 1], source)
   }
 }
