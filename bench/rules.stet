@@ -1,11 +1,18 @@
 // Resolves and previews under many rules, or long ones. Name a scenario, as in `rules long_list`.
 // It prints the answer, and then the milliseconds that it took, leaving out building the hierarchy.
 
-import limits { Hierarchy, Setting }
+import limits { Change, Hierarchy, Impact, Setting }
 
 const departments = 200
 
-type Scenario = long_list | long_list_with_one_banned | own_caps | own_caps_lifted
+type Scenario =
+  | long_list
+  | long_list_with_one_banned
+  | own_caps
+  | own_caps_lifted
+  | rare_ban
+  | rare_ban_by_takeover
+  | old_requirement
 
 fn numbered(stem: Str, count: Size) -> List<Text> { List.filled_by(count, at => "{stem}{at}") }
 
@@ -67,12 +74,57 @@ fn preview_own_caps(is_lifted: Bool) {
   )
 }
 
+// Says how many levels are listed, which is first, and each way that their values change.
+fn summary(impacts: [Impact]) -> Text {
+  first = impacts.first() else return "nobody"
+  shifts = impacts.map(
+    impact => [impact.before, impact.after]
+      .map(outcome => outcome.value().map(value => "{value}") else "no value")
+      .join(" -> ")
+  )
+  "{impacts.size} from {first.level}: {Set.of(shifts).keys().join("; ")}"
+}
+
+fn preview_at_acme(org: Hierarchy, change: Change) {
+  report(() => org.preview("Acme", "plugins", change), impacts => summary(impacts))
+}
+
+fn preview_takeover(take org: Hierarchy, banned: Text) {
+  org.add_level("Globex", under: none)
+  org.restrict("Globex", "plugins", :ban_members([banned]))
+  report(
+    () => org.preview_reorganization([:move("Acme", under: "Globex")]),
+    impacts => {
+      summary(impacts.map(one => Impact { level: one.level, before: one.before, after: one.after }))
+    },
+  )
+}
+
+fn under_separate_bans() -> Hierarchy {
+  var org = acme("plugins", Setting.list(numbered("app", 25), :nearest))
+  add_people(edit org, 50_000)
+  ban_each(edit org, numbered("bad", 1_000))
+  org.prefer("P7", "plugins", :list(["vim", "torrent"]))
+  org
+}
+
+fn under_separate_requirements() -> Hierarchy {
+  var org = acme("plugins", Setting.list([], :nearest))
+  add_people(edit org, 50_000)
+  for app in numbered("app", 100) { org.restrict("Acme", "plugins", :require_members([app])) }
+  org
+}
+
 fn Scenario.run(self) {
   match self {
     :long_list => resolve_long_list([])
     :long_list_with_one_banned => resolve_long_list(["m5"])
     :own_caps => preview_own_caps(is_lifted: false)
     :own_caps_lifted => preview_own_caps(is_lifted: true)
+    :rare_ban => preview_at_acme(under_separate_bans(), :add(:ban_members(["torrent"])))
+    :rare_ban_by_takeover => preview_takeover(under_separate_bans(), "torrent")
+    :old_requirement =>
+      preview_at_acme(under_separate_requirements(), :add(:require_members(["app0", "app1"])))
   }
 }
 

@@ -12,6 +12,9 @@ SCENARIOS = {
     "long_list_with_one_banned": ('the right list, blaming ["Acme bans the members [m5]"]', 2_000, None),
     "own_caps": ("100000 right previews", 3_000, None),
     "own_caps_lifted": ("100000 right previews", 3_000, None),
+    "rare_ban": ("1 from P7: [vim, torrent] -> [vim]", 2_000, None),
+    "rare_ban_by_takeover": ("1 from P7: [vim, torrent] -> [vim]", 2_000, None),
+    "old_requirement": ("nobody", 2_000, None),
 }
 BYTES_PER_RSS_UNIT = 1 if sys.platform == "darwin" else 1024
 SECONDS_TO_WAIT = 20
