@@ -1,7 +1,7 @@
 // What mustn't multiply in the time that a call takes. Each test has two things that are large, at
 // sizes where their product goes over a test's time limit.
 
-import limits { Change, Hierarchy, Limits, ListPolicy, Restriction, Rule, Setting, Value }
+import limits { Change, Hierarchy, Limits, ListPolicy, Restriction, Rule, Setting, Step, Value }
 
 fn numbered(stem: Str, count: Size) -> List<Text> { List.filled_by(count, at => "{stem}{at}") }
 
@@ -84,4 +84,63 @@ test "a preview costs nothing for the rules of levels that are neither above nor
     for change in changes { expect org.preview("ann", "plugins", change).size == 1 }
     expect org.preview_reorganization([:move("bo", under: "ann")]).size == 1
   }
+}
+
+// What makes it slow to work out one person's value.
+type Burden = bans | requirements | levels | long_wish | long_result
+
+type Wish = default | inherited | saved
+
+const crowd = 20_000
+
+// Everyone is under sales and wants a list with torrent, and half of them each have a manager of
+// their own.
+fn Burden.org(self, wish: Wish) -> Hierarchy {
+  wanted = ["torrent"] + numbered("app", if self == :long_wish { 100_000 } else { 1 })
+  var org = Hierarchy.new(), lowest: Text = "acme"
+  org.declare("plugins", Setting.list(if wish == :default { wanted } else { [] }, :nearest))
+  for top in ["acme", "globex"] { org.add_level(top, under: none) }
+  match self {
+    :bans => for member in numbered("m", 4_000) {
+      org.restrict("acme", "plugins", :ban_members([member]))
+    }
+    :requirements => for member in numbered("m", 100) {
+      org.restrict("acme", "plugins", :require_members([member]))
+    }
+    :levels => for level in numbered("tier ", 1_000) {
+      org.add_level(level, under: lowest)
+      org.restrict(level, "plugins", :ban_members([level]))
+      lowest = level
+    }
+    :long_wish => {}
+    :long_result => org.restrict("acme", "plugins", :require_members(numbered("m", 100_000)))
+  }
+
+  org.add_level("sales", under: lowest)
+  if wish != :default { org.prefer("sales", "plugins", :list(wanted)) }
+  everyone = numbered("person ", crowd)
+  for at, person in everyone {
+    org.add_level(person, under: everyone.get(at - crowd / 2) else "sales")
+
+    // A long list takes as long to save for each person as to compare.
+    if wish == :saved and self != :long_wish { org.prefer(person, "plugins", :list(wanted)) }
+  }
+
+  org
+}
+
+test "each further person who's like another adds little to a preview's time, listed or not" {
+  var org = each(Burden.all).org(each(Wish.all))
+  is_listed = each(false, true)
+  ban = Restriction.ban_members([if is_listed { "torrent" } else { "miner" }])
+  org.restrict("globex", "plugins", ban)
+
+  takeover = Step.move("acme", under: "globex")
+  listed = if each(false, true) {
+    org.preview_reorganization([takeover]).map(impact => impact.level)
+  } else {
+    org.preview("acme", "plugins", :add(ban)).map(impact => impact.level)
+  }
+
+  expect listed.count(level => level.starts_with("person")) == if is_listed { crowd } else { 0 }
 }
