@@ -29,6 +29,8 @@ None.
 15. Two different lists never read the same.
 16. Previewing a change at one level costs nothing for the rules of levels that are neither above nor
     under it.
+17. Each further person who wants the same value under the same rules adds little to a preview's time,
+    however many rules there are, whether or not they're listed.
 
 ## Other rules that a user would notice
 - A restriction that causes a clash is stored, so that a department can't block the organization's

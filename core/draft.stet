@@ -19,6 +19,12 @@ pub type Draft {
       }
   }
 
+pub fn Tree.unchanged(self) -> Draft {
+  claim identical(result.tree, self) and identical(result.chart, @chart)
+
+  Draft { tree: self, moved: Links.new(), removed: Set(), chart: @chart }
+}
+
 pub fn Tree.draft(self, steps: [Step]) -> Draft fails Refusal {
   claim succeeds == @chart.accepts(steps)
   claim if fails refusal { @chart.refuses(steps, refusal) }
@@ -26,7 +32,7 @@ pub fn Tree.draft(self, steps: [Step]) -> Draft fails Refusal {
     identical(result.tree, self) and identical(result.chart, @chart.after(steps))
   }
 
-  var draft = Draft { tree: self, moved: Links.new(), removed: Set(), chart: @chart }
+  var draft = @unchanged()
   for at, step in steps {
     invariant identical(draft.tree, self) and identical(draft.chart, @chart.after(steps[..at]))
 
@@ -75,7 +81,7 @@ pub fn Draft.displaced(self) -> List<Link> {
 
 fn Draft.has(self, level: Str) -> Bool { @tree.has(level) and not @removed.has(level) }
 
-fn Draft.parent(self, level: Str) -> Str? {
+pub fn Draft.parent(self, level: Str) -> Str? {
   if @moved.has(level) { @moved.parent(level) } else { @tree.parent(level) }
 }
 

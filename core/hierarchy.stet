@@ -1,19 +1,19 @@
 // Levels, settings, restrictions and preferences. No effective value is ever stored, so none can be
 // out of date.
 
-part preview, reorganization, proofs/hierarchy
+part preview, reorganization, scene, survey, proofs/hierarchy
 
 import ./chart { Chart, loses_only_the_removed }
 import ./clash { Clash, are_contradictory }
 import ./combined { Limits }
-import ./links { lists }
+import ./links { Link, lists }
 import ./problem { Problem }
 import ./resolution { Resolution }
 import ./restriction { Restriction, Rule, Value }
 import ./rulebook { Change, Edition, Rulebook }
 import ./setting { Setting }
 import ./step { Refusal, Step }
-import ./tree { Tree, ancestors_come_first, shares_ancestors }
+import ./tree { Draft, Tree, ancestors_come_first, shares_ancestors }
 
 pub type Hierarchy { tree: Tree, entries: Map<Text, Entry> }
   // Only a level that's in the tree has restrictions or a preference.

@@ -48,13 +48,10 @@ pub fn Hierarchy.preview(self, level: Str, setting: Str, change: Change) -> List
   entry = @entry(level, setting)
   proposed = entry.proposal(level, change)
 
-  current = entry.rulebook.unchanged()
-  var survey = Survey { tree: @tree, setting: entry.setting, current, proposed }
-  var impacts = List<Impact>()
   branch = @tree.branches(Set<Text>.of([level]))
+  shifts = entry.survey(branch, @tree.unchanged(), proposed)
+  var impacts = List<Impact>()
   for at, link in branch {
-    invariant identical(survey.tree, @tree) and identical(survey.setting, entry.setting)
-    invariant identical(survey.current, current) and identical(survey.proposed, proposed)
     invariant names_nobody_twice(impacts) and every impact in impacts {
       any done in branch[..at] { done.level == impact.level }
     }
@@ -66,15 +63,9 @@ pub fn Hierarchy.preview(self, level: Str, setting: Str, change: Change) -> List
       }
     }
 
-    // Looking up each person's parent again would be the slowest step in a large preview.
-    reached = link.level
-    var chain: List<Text> = if link.parent is some(above) { @tree.chain(above) } else { [] }
-    chain.push(reached)
-    wanted = entry.wanted_along(chain)
-    proof closest_is_inherited(self, reached, setting)
-    proof edition_follows_path(@tree, entry.rulebook, current, reached)
-    if survey.shift(chain, wanted) is some(Shift { before, after }) {
-      impacts.push(Impact { level: reached, before, after })
+    proof outcome_follows_path(self, link.level, setting)
+    if shifts[at] is some(Shift { before, after }) {
+      impacts.push(Impact { level: link.level, before, after })
     }
   }
 
@@ -93,88 +84,7 @@ fn Entry.proposal(self, level: Str, change: Change) -> Edition fails Problem {
   @rulebook.proposal(@setting.kind, level, change)
 }
 
-// The outcomes on either side of a change that alters a value.
-type Shift { before: Frozen<Outcome>, after: Frozen<Outcome> }
-
-// Resolves many levels under two rulebooks. Most people have no restrictions of their own, so all
-// who inherit their limits from one level make up a cohort, which is kept under that level's name.
-type Survey {
-  tree: read Tree,
-  setting: read Setting,
-  current: read Edition,
-  proposed: read Edition,
-  cohorts: Map<Text, Cohort> = Map(),
-}
-  // What's shared is what combining that level's rules afresh would give.
-  claim every level, cohort in @cohorts {
-    cohort.before.is_from(@setting, @current.along(@tree.path(level)))
-      and cohort.after.is_from(@setting, @proposed.along(@tree.path(level)))
-  }
-  // Nobody is handed a Shift but the one that resolving their value afresh would give.
-  claim every level, cohort in @cohorts {
-    every wanted, shift in cohort.shifts {
-      value_of(shift.before.value) != value_of(shift.after.value)
-        and shift.before.is_from(@setting, @current.along(@tree.path(level)), wanted)
-        and shift.after.is_from(@setting, @proposed.along(@tree.path(level)), wanted)
-    }
-  }
-
-// Levels that are bound by the same rules, so those that want the same value share one Shift.
-type Cohort { before: Combined, after: Combined, shifts: Map<Value, Shift> = Map() }
-
 type Combined = limits(Limits) | clash(Frozen<Clash>)
-
-// Returns none if the change leaves the value alone for the level at the end of the chain.
-fn Survey.shift(edit self, chain: [Text], wanted: Value) -> Shift? fails Problem {
-  proved require not chain.is_empty() and chain == @tree.path(chain[chain.size - 1])
-
-  spec before = outcome_of(old @setting, (old @current).along(chain), wanted)
-  spec after = outcome_of(old @setting, (old @proposed).along(chain), wanted)
-
-  claim succeeds or not @setting.kind.has(wanted)
-  claim if succeeds { is_shift(result, before, after) }
-  claim identical(@tree, old @tree) and identical(@setting, old @setting)
-  claim identical(@current, old @current) and identical(@proposed, old @proposed)
-
-  source = chain.find_last_where(level => @has_restrictions(level)) else 0
-  proof nothing_is_added_below(@tree, @current, chain, source)
-  proof nothing_is_added_below(@tree, @proposed, chain, source)
-
-  // Limits aren't kept until someone inherits them, or each person's own would fill the memory.
-  if source == chain.size - 1 {
-    from = @combine(@current, chain).outcome(wanted)
-    to = @combine(@proposed, chain).outcome(wanted)
-    return Shift.between(from, to)
-  }
-
-  if not @cohorts.has(chain[source]) {
-    @cohorts[chain[source]] = Cohort {
-      before: @combine(@current, chain),
-      after: @combine(@proposed, chain),
-    }
-  }
-
-  edit cohort = @cohorts[chain[source]]
-  if cohort.shifts.get(wanted) is some(known) { return known }
-
-  // Only what the preview will hold anyway is kept, so those who aren't affected cost no memory.
-  shift = try Shift.between(cohort.before.outcome(wanted), cohort.after.outcome(wanted))
-  cohort.shifts[wanted] = shift
-  shift
-}
-
-fn Survey.has_restrictions(self, level: Str) -> Bool {
-  not @current.imposed_by(level).is_empty() or not @proposed.imposed_by(level).is_empty()
-}
-
-fn Survey.combine(self, rulebook: Edition, chain: [Text]) -> Combined {
-  Combined.of(@setting, rulebook.rules_along(chain))
-}
-
-fn Shift.between(take before: Outcome, take after: Outcome) -> Shift? {
-  if before.value() == after.value() { return none }
-  Shift { before: Frozen.of(before), after: Frozen.of(after) }
-}
 
 fn Combined.of(setting: Setting, rules: [Rule]) -> Combined {
   Combined.limits(Limits.of_checked(setting, rules)) catch clash { :clash(Frozen.of(clash)) }
@@ -197,11 +107,11 @@ pub spec fn Hierarchy.outcome(self, level: Str, setting: Str) -> Outcome? {
 
 // What a level would get if the setting had these rules, and nothing else were different.
 spec fn Hierarchy.outcome_under(self, edition: Edition, level: Str, setting: Str) -> Outcome? {
-  outcome_of(
-    try @declared(setting),
-    edition.along(@tree.path(level)),
-    try @wanted_by(level, setting),
-  )
+  (try @entries.get(setting)).outcome_under(edition, @tree.path(level))
+}
+
+spec fn Entry.outcome_under(self, edition: Edition, chain: [Text]) -> Outcome? {
+  outcome_of(@setting, edition.along(chain), @last_saved(chain))
 }
 
 // Whether these are just the levels whose value would be different under the proposed rulebook.
@@ -222,14 +132,6 @@ spec fn Hierarchy.is_impact(self, impact: Impact, setting: Str, proposed: Editio
 spec fn Hierarchy.is_affected(self, level: Str, setting: Str, proposed: Edition) -> Bool {
   @has_level(level)
     and value_of(@outcome(level, setting)) != value_of(@outcome_under(proposed, level, setting))
-}
-
-// Whether this holds the two outcomes, or is none because they have the same value.
-spec fn is_shift(shift: Shift?, before: Outcome?, after: Outcome?) -> Bool {
-  found = shift else return value_of(before) == value_of(after)
-  value_of(before) != value_of(after)
-    and before == found.before.value
-    and after == found.after.value
 }
 
 spec fn names_nobody_twice(impacts: [Impact]) -> Bool {

@@ -98,9 +98,8 @@ pub fn Hierarchy.preview_reorganization(self, steps: [Step]) -> List<SettingImpa
     }
 
     spec earlier = impacts
-    var explainer = Explainer { entry }
+    shifts = entry.survey(displaced, draft, entry.rulebook.unchanged())
     for at, link in displaced {
-      invariant identical(explainer.entry, entry)
       invariant lists_nothing_twice(impacts) and earlier.is_prefix_of(impacts)
       invariant every impact in impacts { @is_impact_of(after, impact) }
       invariant every impact in impacts {
@@ -113,7 +112,7 @@ pub fn Hierarchy.preview_reorganization(self, steps: [Step]) -> List<SettingImpa
 
       level = link.level
       proof outcome_follows_path(self, level, setting)
-      if explainer.shift(@tree.chain(level), draft.chain(level)) is some(shift) {
+      if shifts[at] is some(shift) {
         impacts.push(SettingImpact { setting, level, before: shift.before, after: shift.after })
       }
     }
@@ -126,90 +125,6 @@ pub fn Hierarchy.preview_reorganization(self, steps: [Step]) -> List<SettingImpa
   }
 
   impacts
-}
-
-// All that decides a level's outcome: the levels whose restrictions bind it, and what it wants.
-type Standing { sources: List<Text>, wanted: read Value, has_own_rules: Bool }
-
-fn Entry.standing(self, chain: [Text]) -> Standing {
-  claim @rulebook.along(result.sources) == @rulebook.along(chain)
-  claim result.wanted == @last_saved(chain)
-
-  proof only_sources_matter(@rulebook, chain)
-  sources = chain.filter(level => not @rulebook.imposed_by(level).is_empty())
-  Standing { wanted: @wanted_along(chain), has_own_rules: sources.last() == chain.last(), sources }
-}
-
-// Resolves one setting for many levels, wherever they stand. A Survey keeps the two sides together,
-// but here people may go from any department to any other, and there would be a cohort for each
-// pair.
-type Explainer { entry: read Entry, groups: Map<List<Text>, Group> = Map() }
-  // Nobody is handed an Outcome but the one that resolving their value afresh would give.
-  claim every sources, group in @groups {
-    group.combined.is_from(@entry.setting, @entry.rulebook.along(sources))
-  }
-  claim every sources, group in @groups {
-    every wanted, outcome in group.outcomes {
-      outcome.is_from(@entry.setting, @entry.rulebook.along(sources), wanted)
-    }
-  }
-
-// Levels that are bound by the same rules, so those that want the same value share one Outcome.
-type Group { combined: Combined, outcomes: Map<Value, Frozen<Outcome>> = Map() }
-
-// Returns none if a level has the same value at the end of either chain.
-fn Explainer.shift(edit self, from: [Text], to: [Text]) -> Shift? {
-  claim is_shift(result, (old @entry).outcome_along(from), (old @entry).outcome_along(to))
-  claim identical(@entry, old @entry)
-
-  entry = @entry
-  (was, now) = (entry.standing(from), entry.standing(to))
-  if was.sources == now.sources and was.wanted == now.wanted { return none }
-
-  (before, after) = (@outcome(was), @outcome(now))
-  if before.value() == after.value() { return none }
-
-  // Only what the preview will hold anyway is kept, so those who aren't affected cost no memory.
-  @keep(was, before)
-  @keep(now, after)
-  Shift { before, after }
-}
-
-fn Explainer.outcome(edit self, standing: Standing) -> Frozen<Outcome> {
-  claim result.is_from(@entry.setting, @entry.rulebook.along(standing.sources), standing.wanted)
-  claim identical(@entry, old @entry)
-
-  // Limits aren't kept until someone inherits them, or each person's own would fill the memory.
-  if standing.has_own_rules {
-    return @entry.combine(standing.sources).share(standing.wanted)
-  }
-
-  if not @groups.has(standing.sources) {
-    @groups[standing.sources] = Group { combined: @entry.combine(standing.sources) }
-  }
-
-  group = @groups[standing.sources]
-  group.outcomes.get(standing.wanted) else group.combined.share(standing.wanted)
-}
-
-fn Explainer.keep(edit self, standing: Standing, outcome: Frozen<Outcome>) {
-  proved require outcome.is_from(
-    @entry.setting,
-    @entry.rulebook.along(standing.sources),
-    standing.wanted,
-  )
-  claim identical(@entry, old @entry)
-
-  edit group = @groups.get(standing.sources) else return
-  group.outcomes[standing.wanted] = outcome
-}
-
-fn Entry.combine(self, sources: [Text]) -> Combined {
-  Combined.of(@setting, @rulebook.rules_along(sources))
-}
-
-fn Combined.share(self, wanted: Value) -> Frozen<Outcome> {
-  Frozen.of(@outcome(wanted)) catch _ { panic("a saved value is of its setting's kind") }
 }
 
 // The claims are written in these terms.

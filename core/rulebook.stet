@@ -180,6 +180,8 @@ pub fn Rulebook.proposal(self, kind: Kind, level: Str, change: Change) -> Editio
   Edition { rulebook: self, changed_level: level, restrictions: @changed(kind, level, change) }
 }
 
+pub fn Edition.is_unchanged(self) -> Bool { @changed_level is none }
+
 pub fn Edition.imposed_by(self, level: Str) -> [Restriction] {
   if @changed_level == level { @restrictions } else { @rulebook.imposed_by(level) }
 }

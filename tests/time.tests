@@ -1,7 +1,7 @@
 // What mustn't multiply in the time that a call takes. Each test has two things that are large, at
 // sizes where their product goes over a test's time limit.
 
-import limits { Change, Hierarchy, Limits, ListPolicy, Restriction, Rule, Setting, Step, Value }
+import limits { Change, Hierarchy, Limits, ListPolicy, Restriction, Rule, Setting, Value }
 
 fn numbered(stem: Str, count: Size) -> List<Text> { List.filled_by(count, at => "{stem}{at}") }
 
@@ -131,16 +131,15 @@ fn Burden.org(self, wish: Wish) -> Hierarchy {
 
 test "each further person who's like another adds little to a preview's time, listed or not" {
   var org = each(Burden.all).org(each(Wish.all))
-  is_listed = each(false, true)
-  ban = Restriction.ban_members([if is_listed { "torrent" } else { "miner" }])
-  org.restrict("globex", "plugins", ban)
+  for (banned, affected) in [("miner", 0), ("torrent", crowd)] {
+    ban = Restriction.ban_members([banned])
+    expect org.preview("acme", "plugins", :add(ban))
+        .count(impact => impact.level.starts_with("person"))
+      == affected
 
-  takeover = Step.move("acme", under: "globex")
-  listed = if each(false, true) {
-    org.preview_reorganization([takeover]).map(impact => impact.level)
-  } else {
-    org.preview("acme", "plugins", :add(ban)).map(impact => impact.level)
+    org.restrict("globex", "plugins", ban)
+    expect org.preview_reorganization([:move("acme", under: "globex")])
+        .count(impact => impact.level.starts_with("person"))
+      == affected
   }
-
-  expect listed.count(level => level.starts_with("person")) == if is_listed { crowd } else { 0 }
 }

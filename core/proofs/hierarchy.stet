@@ -88,17 +88,6 @@ proof fn highest_clash_spares_heirs(org: Hierarchy, level: Str, setting: Str, cl
   }
 }
 
-proof fn nothing_is_added_below(tree: Tree, rulebook: Edition, chain: [Text], source: Int) {
-  require 0 <= source < chain.size, chain == tree.path(chain[chain.size - 1])
-  require every at in source + 1..chain.size { rulebook.imposed_by(chain[at]).is_empty() }
-  decreases chain.size
-  claim rulebook.along(chain) == rulebook.along(tree.path(chain[source]))
-
-  if source < chain.size - 1 {
-    nothing_is_added_below(tree, rulebook, chain[..chain.size - 1], source)
-  }
-}
-
 proof fn other_branches_keep_their_rules(
   tree: Tree,
   a: Rulebook,
@@ -175,7 +164,7 @@ proof fn outcome_is_foreseen(org: Hierarchy, earlier: Hierarchy, level: Str, set
   }
 }
 
-proof fn only_sources_matter(rulebook: Rulebook, chain: [Text]) {
+proof fn only_sources_matter(rulebook: Edition, chain: [Text]) {
   decreases chain.size
   claim rulebook.along(chain.filter(level => not rulebook.imposed_by(level).is_empty()))
     == rulebook.along(chain)

@@ -1,0 +1,71 @@
+// Compares many levels' values before and after a change, for both previews. Those who want the
+// same value under the same rules are only worked out once.
+
+part of hierarchy
+
+// The outcomes on either side of a change that alters a value.
+type Shift { before: Frozen<Outcome>, after: Frozen<Outcome> }
+
+// How each of these levels would fare under the draft and the edition. It has none for a level
+// whose value would stay the same.
+fn Entry.survey(self, links: [Link], draft: Draft, edition: Edition) -> List<Shift?> {
+  claim result.size == links.size
+  claim every at, link in links {
+    is_shift(
+      result[at],
+      @outcome_along(draft.tree.path(link.level)),
+      @outcome_under(edition, draft.chart.path(link.level)),
+    )
+  }
+
+  (tree_now, rules_now) = (draft.tree.unchanged(), @rulebook.unchanged())
+  var survey = Survey {
+    before: Scene { entry: self, draft: tree_now, edition: rules_now },
+    after: Scene { entry: self, draft, edition },
+  }
+
+  var known = Map<Case, Shift?>(), shifts = List<Shift?>()
+  for link in links {
+    case = Case {
+      before: survey.before.standing(link.level),
+      after: survey.after.standing(link.level),
+    }
+
+    shifts.push(known.get_or_insert_by(case, () => survey.shift(case)))
+  }
+
+  shifts
+}
+
+type Survey { before: Scene, after: Scene }
+
+// Where a level stands on either side of the change.
+type Case { before: Standing, after: Standing }
+
+fn Survey.shift(edit self, case: Case) -> Shift? {
+  from case
+
+  if @is_untouched(case) { return none }
+  (before, after) = (@before.outcome(case.before), @after.outcome(case.after))
+  if before.value() == after.value() { return none }
+
+  // Only what the preview will hold anyway is kept, so no other explanation costs any memory.
+  @before.outcomes[case.before] = before
+  @after.outcomes[case.after] = after
+  Shift { before, after }
+}
+
+// Whether the rules and the wish are the same on both sides, as they are for most transfers.
+fn Survey.is_untouched(self, case: Case) -> Bool {
+  @after.edition.is_unchanged()
+    and @before.sources(case.before.source) == @after.sources(case.after.source)
+    and @before.entry.wish_of(case.before.wisher) == @after.entry.wish_of(case.after.wisher)
+}
+
+// Whether this holds the two outcomes, or is none because they have the same value.
+spec fn is_shift(shift: Shift?, before: Outcome?, after: Outcome?) -> Bool {
+  found = shift else return value_of(before) == value_of(after)
+  value_of(before) != value_of(after)
+    and before == found.before.value
+    and after == found.after.value
+}
