@@ -1,7 +1,7 @@
 // Resolves and previews under many rules, or long ones. Name a scenario, as in `rules long_list`.
 // It prints the answer, and then the milliseconds that it took, leaving out building the hierarchy.
 
-import limits { Change, Hierarchy, Impact, Setting }
+import limits { Change, Hierarchy, Impact, Restriction, Setting }
 
 const departments = 200
 
@@ -13,6 +13,12 @@ type Scenario =
   | rare_ban
   | rare_ban_by_takeover
   | old_requirement
+  | teams_rare_ban
+  | teams_common_ban
+  | teams_takeover
+  | teams_under_long_ban
+  | many_teams
+  | teams_with_wishes
 
 fn numbered(stem: Str, count: Size) -> List<Text> { List.filled_by(count, at => "{stem}{at}") }
 
@@ -115,16 +121,45 @@ fn under_separate_requirements() -> Hierarchy {
   org
 }
 
+// Each team has five people, and a ban of its own.
+fn teams(count: Size, handed_down: Restriction) -> Hierarchy {
+  var org = acme("plugins", Setting.list(["app0", "app1"], :nearest))
+  org.restrict("Acme", "plugins", handed_down)
+  for team in numbered("T", count) {
+    org.add_level(team, under: "Acme")
+    org.restrict(team, "plugins", :ban_members(["game"]))
+    for person in numbered("{team} P", 5) { org.add_level(person, under: team) }
+  }
+
+  org
+}
+
+fn long_pool() -> Restriction { :only_members(numbered("app", 5_000)) }
+
+fn long_ban() -> Restriction { :ban_members(numbered("bad", 50_000)) }
+
+fn ban(member: Text) -> Change { :add(:ban_members([member])) }
+
 fn Scenario.run(self) {
   match self {
     :long_list => resolve_long_list([])
     :long_list_with_one_banned => resolve_long_list(["m5"])
     :own_caps => preview_own_caps(is_lifted: false)
     :own_caps_lifted => preview_own_caps(is_lifted: true)
-    :rare_ban => preview_at_acme(under_separate_bans(), :add(:ban_members(["torrent"])))
+    :rare_ban => preview_at_acme(under_separate_bans(), ban("torrent"))
     :rare_ban_by_takeover => preview_takeover(under_separate_bans(), "torrent")
     :old_requirement =>
       preview_at_acme(under_separate_requirements(), :add(:require_members(["app0", "app1"])))
+    :teams_rare_ban => preview_at_acme(teams(1_000, long_pool()), ban("miner"))
+    :teams_common_ban => preview_at_acme(teams(1_000, long_pool()), ban("app0"))
+    :teams_takeover => preview_takeover(teams(1_000, long_pool()), "miner")
+    :teams_under_long_ban => preview_at_acme(teams(200, long_ban()), ban("miner"))
+    :many_teams => preview_at_acme(teams(4_000, long_pool()), ban("miner"))
+    :teams_with_wishes => {
+      var org = teams(1_000, long_pool())
+      for team in numbered("T", 1_000) { org.prefer("{team} P0", "plugins", :list(["app2"])) }
+      preview_at_acme(org, ban("miner"))
+    }
   }
 }
 

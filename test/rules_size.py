@@ -15,6 +15,12 @@ SCENARIOS = {
     "rare_ban": ("1 from P7: [vim, torrent] -> [vim]", 2_000, None),
     "rare_ban_by_takeover": ("1 from P7: [vim, torrent] -> [vim]", 2_000, None),
     "old_requirement": ("nobody", 2_000, None),
+    "teams_rare_ban": ("nobody", 5_000, 100),
+    "teams_common_ban": ("6001 from Acme: [app0, app1] -> [app1]", 5_000, 100),
+    "teams_takeover": ("nobody", 5_000, 100),
+    "teams_under_long_ban": ("nobody", None, 100),
+    "many_teams": ("nobody", None, 100),
+    "teams_with_wishes": ("nobody", 5_000, 100),
 }
 BYTES_PER_RSS_UNIT = 1 if sys.platform == "darwin" else 1024
 SECONDS_TO_WAIT = 20
