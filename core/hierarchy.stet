@@ -12,6 +12,7 @@ import ./resolution { Resolution }
 import ./restriction { Restriction, Rule, Value }
 import ./rulebook { Change, Edition, Rulebook }
 import ./setting { Setting }
+import ./stages { Combined }
 import ./step { Refusal, Step }
 import ./tree { Draft, Tree, ancestors_come_first, shares_ancestors }
 

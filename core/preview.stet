@@ -84,15 +84,9 @@ fn Entry.proposal(self, level: Str, change: Change) -> Edition fails Problem {
   @rulebook.proposal(@setting.kind, level, change)
 }
 
-type Combined = limits(Limits) | clash(Frozen<Clash>)
-
-fn Combined.of(setting: Setting, rules: [Rule]) -> Combined {
-  Combined.limits(Limits.of_checked(setting, rules)) catch clash { :clash(Frozen.of(clash)) }
-}
-
-fn Combined.outcome(self, wanted: Value) -> Outcome fails Problem {
-  match self {
-    :limits(limits) => :resolved(limits.resolve(wanted))
+fn outcome_from(combined: Combined, wanted: Value) -> Outcome fails Problem {
+  match combined {
+    :stages(stages) => :resolved(stages.resolve(wanted))
     :clash(clash) => :clash(clash)
   }
 }
@@ -155,13 +149,13 @@ spec fn outcome_of(setting: Setting, rules: [Rule], wanted: Value) -> Outcome? {
 
 // Resolves with nothing shared. Only the claims use this.
 fn settle(setting: Setting, rules: [Rule], wanted: Value) -> Outcome? {
-  Combined.of(setting, rules).outcome(wanted) catch _ { return none }
+  outcome_from(Combined.of(setting, rules), wanted) catch _ { return none }
 }
 
-spec fn Combined.is_from(self, setting: Setting, rules: [Rule]) -> Bool {
+spec fn is_combined_from(combined: Combined, setting: Setting, rules: [Rule]) -> Bool {
   rules.size <= longest_list
     and Combined.of(setting, rules) returns _
-    and identical(self, Combined.of(setting, rules))
+    and identical(combined, Combined.of(setting, rules))
 }
 
 spec fn Outcome.is_from(self, setting: Setting, rules: [Rule], wanted: Value) -> Bool {

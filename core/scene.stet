@@ -19,7 +19,9 @@ type Scene {
   outcomes: Map<Standing, Frozen<Outcome>> = Map(),
 }
   // What's shared is what combining that level's rules afresh would give.
-  claim every source, combined in @kept { combined.is_from(@entry.setting, @rules_of(source)) }
+  claim every source, combined in @kept {
+    is_combined_from(combined, @entry.setting, @rules_of(source))
+  }
   // Nobody is handed an Outcome but the one that resolving their value afresh would give.
   claim every standing, outcome in @outcomes {
     outcome.is_from(@entry.setting, @rules_of(standing.source), @entry.wish_of(standing.wisher))
@@ -82,10 +84,10 @@ fn Scene.outcome(edit self, standing: Standing) -> Frozen<Outcome> {
 
   if @outcomes.get(standing) is some(known) { return known }
   wanted = @entry.wish_of(standing.wisher)
-  if @kept.get(standing.source) is some(combined) { return combined.share(wanted) }
+  if @kept.get(standing.source) is some(combined) { return share(combined, wanted) }
 
   combined = Combined.of(@entry.setting, @edition.rules_along(@sources(standing.source)))
-  outcome = combined.share(wanted)
+  outcome = share(combined, wanted)
 
   // Limits aren't kept unless someone inherits them, or each person's own would fill the memory.
   if standing.source.map(level => @parents.has(level)) else true {
@@ -95,6 +97,8 @@ fn Scene.outcome(edit self, standing: Standing) -> Frozen<Outcome> {
   outcome
 }
 
-fn Combined.share(self, wanted: Value) -> Frozen<Outcome> {
-  Frozen.of(@outcome(wanted)) catch _ { panic("a saved value is of its setting's kind") }
+fn share(combined: Combined, wanted: Value) -> Frozen<Outcome> {
+  Frozen.of(outcome_from(combined, wanted)) catch _ {
+    panic("a saved value is of its setting's kind")
+  }
 }
