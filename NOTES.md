@@ -31,6 +31,8 @@ None.
     under it.
 17. Each further person who wants the same value under the same rules adds little to a preview's time,
     however many rules there are, whether or not they're listed.
+18. A preview doesn't hold a copy of a pool or a ban for each team under it that has rules of its own,
+    except in a clash that blames them both.
 
 ## Other rules that a user would notice
 - A restriction that causes a clash is stored, so that a department can't block the organization's

@@ -190,8 +190,8 @@ pub spec fn Edition.along(self, chain: [Text]) -> [Rule] {
   chain.flat_map(level => @imposed_by(level).map(restriction => Rule { level, restriction }))
 }
 
-pub fn Edition.rules_along(self, chain: [Text]) -> List<Rule> {
-  claim result == @along(chain)
+pub fn Edition.own_rules(self, level: Str) -> List<Rule> {
+  claim result == @along([level])
 
-  chain.flat_map(level => @imposed_by(level).map(restriction => Rule { level, restriction }))
+  @imposed_by(level).map(restriction => Rule { level, restriction })
 }

@@ -15,7 +15,8 @@ type Scene {
   edition: read Edition,
   parents: Map<Str, Standing> = Map(),
   wishers: Map<read Value, Str> = Map(),
-  kept: Map<Str?, Combined> = Map(),
+  bookings: Map<Str?, Int> = Map(),   // How many more times each source's rules will be needed.
+  kept: Map<Str?, Combined> = Map(),  // Only for the sources that still have bookings.
   outcomes: Map<Standing, Frozen<Outcome>> = Map(),
 }
   // What's shared is what combining that level's rules afresh would give.
@@ -79,22 +80,73 @@ fn Scene.sources(self, source: Str?) -> List<Text> {
   @draft.chain(level).filter(above => not @edition.imposed_by(above).is_empty())
 }
 
-fn Scene.outcome(edit self, standing: Standing) -> Frozen<Outcome> {
-  from standing
+// Says that `outcome` will be asked about this source. Its rules are combined once, starting from
+// those of the source above it, so its first booking books that one too.
+fn Scene.book(edit self, take source: Str?) {
+  var current = source
+  loop {
+    is_first = not @bookings.has(current)
+    @bookings.increment(current)
+    level = current else return
+    if not is_first { return }
+    current = @inherited_by(level).source
+  }
+}
 
-  if @outcomes.get(standing) is some(known) { return known }
-  wanted = @entry.wish_of(standing.wisher)
-  if @kept.get(standing.source) is some(combined) { return share(combined, wanted) }
+// Returns whether the source has any bookings left.
+fn Scene.use_booking(edit self, source: Str?) -> Bool {
+  edit left = @bookings.get(source) else panic("a source is booked before it's used")
+  left -= 1
+  left > 0
+}
 
-  combined = Combined.of(@entry.setting, @edition.rules_along(@sources(standing.source)))
-  outcome = share(combined, wanted)
-
-  // Limits aren't kept unless someone inherits them, or each person's own would fill the memory.
-  if standing.source.map(level => @parents.has(level)) else true {
-    @kept[standing.source] = combined
+// Numbers the booked sources so that each is followed by all of those under it. Taking them in
+// that order finishes with one branch's rules before it starts on the next.
+fn Scene.turns(edit self) -> Map<Str?, Int> {
+  var heirs = Map<Str?, List<Str?>>()
+  for source in @bookings.keys() {
+    if source is some(level) {
+      heirs.get_or_insert(@inherited_by(level).source, []).push(level)
+    }
   }
 
+  var turns = Map<Str?, Int>(), waiting: List<Str?> = [none]
+  while waiting.pop() is some(source) {
+    turns[source] = turns.size
+    waiting.append(heirs.swap_remove(source) else [])
+  }
+
+  turns
+}
+
+fn Scene.outcome(edit self, take standing: Standing) -> Frozen<Outcome> {
+  source = standing.source
+  wanted = @entry.wish_of(standing.wisher)
+  outcome = @outcomes.get(standing) else {
+    combined = @kept.get(source) else return share(@combine(source), wanted)
+    share(combined, wanted)
+  }
+
+  if not @use_booking(source) { @kept.swap_remove(source) }
   outcome
+}
+
+// Starts from the closest source that has been kept, and so shares all that it hands down.
+fn Scene.combine(edit self, take source: Str?) -> Combined {
+  var climbed = List<Str>(), highest = source
+  while not @kept.has(highest) and highest is some(level) {
+    climbed.push(level)
+    highest = @inherited_by(level).source
+  }
+
+  var combined = @kept.swap_remove(highest) else Combined.new(@entry.setting)
+  if @use_booking(highest) { @kept[highest] = combined }
+  for level in reverse climbed {
+    combined = combined.with_all(@edition.own_rules(level))
+    if @use_booking(level) { @kept[level] = combined }
+  }
+
+  combined
 }
 
 fn share(combined: Combined, wanted: Value) -> Frozen<Outcome> {

@@ -24,17 +24,18 @@ fn Entry.survey(self, links: [Link], draft: Draft, edition: Edition) -> List<Shi
     after: Scene { entry: self, draft, edition },
   }
 
-  var known = Map<Case, Shift?>(), shifts = List<Shift?>()
+  var cases = Map<Case, Shift?>(), positions = List<Int>()
   for link in links {
     case = Case {
       before: survey.before.standing(link.level),
       after: survey.after.standing(link.level),
     }
 
-    shifts.push(known.get_or_insert_by(case, () => survey.shift(case)))
+    positions.push(cases.position_or_insert(case, none))
   }
 
-  shifts
+  for case in survey.agenda(cases.keys()) { cases[case] = survey.shift(case) }
+  positions.map(at => cases.value_at(at))
 }
 
 type Survey { before: Scene, after: Scene }
@@ -42,10 +43,24 @@ type Survey { before: Scene, after: Scene }
 // Where a level stands on either side of the change.
 type Case { before: Standing, after: Standing }
 
+// Books the cases that have to be worked out, and puts them in an order that keeps few sources'
+// rules in memory at once.
+fn Survey.agenda(edit self, take cases: List<Case>) -> List<Case> {
+  var agenda = cases
+  agenda.retain(case => not @is_untouched(case))
+  for case in agenda {
+    @before.book(case.before.source)
+    @after.book(case.after.source)
+  }
+
+  turns = @before.turns()
+  agenda.sort_by_int(case => turns.get(case.before.source) else panic("each source is booked"))
+  agenda
+}
+
 fn Survey.shift(edit self, case: Case) -> Shift? {
   from case
 
-  if @is_untouched(case) { return none }
   (before, after) = (@before.outcome(case.before), @after.outcome(case.after))
   if before.value() == after.value() { return none }
 
