@@ -7,7 +7,7 @@ import ./problem { Problem }
 import ./resolution { Resolution }
 import ./restriction { Rule, Value, is_banned_by }
 import ./setting { Setting }
-import ./stages { Combined, Stages }
+import ./stages { Stages }
 
 pub type Limits {
   pub readonly setting: Setting,
@@ -15,7 +15,7 @@ pub type Limits {
   stages: Stages,
   offered: Allowed,  // What a form sees.
 }
-  claim identical(@stages.setting.value, @setting) and @stages.rules == @rules
+  claim @stages.are_of(@setting, @rules) and @stages.clash is none
   claim every value: Value { @offered.has(value) == @setting.kind.is_legal(value, @rules) }
   claim offers_nothing_banned(@offered, @rules)
 
@@ -41,15 +41,13 @@ internal fn Limits.of_checked(setting: Setting, rules: [Rule]) -> Limits fails C
   claim if fails clash { clash.is_fair_to(setting.kind, rules) }
   claim if fails clash { clash.is_highest_in(setting.kind, rules) }
 
-  match Combined.of(setting, rules) {
-    :clash(clash) => fail clash.value
-    :stages(stages) => {
-      var offered = copy stages.left()
-      if edit offered is :lists(lists) { lists.trim_pool() }
-      prove setting.kind.is_legal(offered.example(), rules)
-      Limits { setting, rules, stages, offered }
-    }
-  }
+  stages = Stages.new(setting).with_all(rules)
+  if stages.clash is some(clash) { fail clash.value }
+  var offered = copy stages.left()
+  if edit offered is :lists(lists) { lists.trim_pool() }
+
+  prove setting.kind.is_legal(offered.example(), rules)
+  Limits { setting, rules, stages, offered }
 }
 
 // The legal values, as a form would need them to offer a slider or a menu.

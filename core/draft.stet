@@ -82,6 +82,8 @@ pub fn Draft.displaced(self) -> List<Link> {
 fn Draft.has(self, level: Str) -> Bool { @tree.has(level) and not @removed.has(level) }
 
 pub fn Draft.parent(self, level: Str) -> Str? {
+  claim if @chart.has(level) { result == @chart.parent(level) }
+
   if @moved.has(level) { @moved.parent(level) } else { @tree.parent(level) }
 }
 

@@ -12,7 +12,7 @@ import ./resolution { Resolution }
 import ./restriction { Restriction, Rule, Value }
 import ./rulebook { Change, Edition, Rulebook }
 import ./setting { Setting }
-import ./stages { Combined }
+import ./stages { Stages, stages_of }
 import ./step { Refusal, Step }
 import ./tree { Draft, Tree, ancestors_come_first, shares_ancestors }
 
@@ -148,6 +148,16 @@ pub fn Hierarchy.apply(edit self, level: Str, setting: Str, change: Change) fail
     @wanted_by(who, setting) == (old self).wanted_by(who, setting)
   } by {
     rules_leave_wishes_alone(self, old self, who, setting)
+  }
+
+  prove every who: Text {
+    if (old @entries)[setting].proposal(level, change) returns proposed {
+      @outcome(who, setting) == (old self).outcome_under(proposed, who, setting)
+    }
+  } by {
+    if (old @entries)[setting].proposal(level, change) returns proposed {
+      change_is_foreseen(self, old self, proposed, setting, who)
+    }
   }
 
   spec (earlier, later) = ((old @entries)[setting].rulebook, @entries[setting].rulebook)

@@ -84,11 +84,8 @@ fn Entry.proposal(self, level: Str, change: Change) -> Edition fails Problem {
   @rulebook.proposal(@setting.kind, level, change)
 }
 
-fn outcome_from(combined: Combined, wanted: Value) -> Outcome fails Problem {
-  match combined {
-    :stages(stages) => :resolved(stages.resolve(wanted))
-    :clash(clash) => :clash(clash)
-  }
+fn outcome_from(stages: Stages, wanted: Value) -> Outcome fails Problem {
+  if stages.clash is some(clash) { :clash(clash) } else { :resolved(stages.resolve(wanted)) }
 }
 
 // The claims are written in these terms.
@@ -138,28 +135,13 @@ spec fn value_of(outcome: Outcome?) -> Value? {
   if outcome is some(:resolved(resolution)) { resolution.value } else { none }
 }
 
-// No list in a running program is longer than this, though one in a proof may be.
-const longest_list = 1 << 48
-
 spec fn outcome_of(setting: Setting, rules: [Rule], wanted: Value) -> Outcome? {
   opaque
 
-  if rules.size > longest_list { none } else { settle(setting, rules, wanted) }
+  settle(stages_of(setting, rules), wanted)
 }
 
 // Resolves with nothing shared. Only the claims use this.
-fn settle(setting: Setting, rules: [Rule], wanted: Value) -> Outcome? {
-  outcome_from(Combined.of(setting, rules), wanted) catch _ { return none }
-}
-
-spec fn is_combined_from(combined: Combined, setting: Setting, rules: [Rule]) -> Bool {
-  rules.size <= longest_list
-    and Combined.of(setting, rules) returns _
-    and identical(combined, Combined.of(setting, rules))
-}
-
-spec fn Outcome.is_from(self, setting: Setting, rules: [Rule], wanted: Value) -> Bool {
-  rules.size <= longest_list
-    and settle(setting, rules, wanted) returns _
-    and settle(setting, rules, wanted) == self
+fn settle(stages: Stages?, wanted: Value) -> Outcome? {
+  outcome_from(try stages, wanted) catch _ { return none }
 }

@@ -182,6 +182,8 @@ pub fn Rulebook.proposal(self, kind: Kind, level: Str, change: Change) -> Editio
 
 pub fn Edition.is_unchanged(self) -> Bool { @changed_level is none }
 
+pub spec fn Edition.is_of(self, rulebook: Rulebook) -> Bool { identical(@rulebook, rulebook) }
+
 pub fn Edition.imposed_by(self, level: Str) -> [Restriction] {
   if @changed_level == level { @restrictions } else { @rulebook.imposed_by(level) }
 }

@@ -9,73 +9,101 @@ import ./resolution { Adjustment, Resolution }
 import ./restriction { Rule, Value, is_banned_by }
 import ./setting { Setting }
 
-pub type Combined = stages(Stages) | clash(Frozen<Clash>)
-
 // Each stage is what the rules before that position allow, which is kept to explain adjustments.
+// The stages stop at a clash.
 pub type Stages {
   pub readonly setting: Frozen<Setting>,
   pub readonly rules: ProofOnly<List<Rule>>,
+  pub readonly clash: Frozen<Clash>?,
   stages: List<Frozen<Allowed>>,
   shared_rules: List<Frozen<Rule>>,  // What the adjustments refer to.
 } where stages.size == shared_rules.size + 1
-  claim @shared_rules.size == @rules.size
-    and every at, rule in @shared_rules { rule.value == @rules[at] }
+  claim @shared_rules.size <= @rules.size
+    and (@clash is none) == (@shared_rules.size == @rules.size)
+  claim every at, rule in @shared_rules { rule.value == @rules[at] }
   claim every at, stage in @stages {
     every value: Value {
       stage.has(value) == @setting.kind.is_legal(value, @rules[..at])
     }
   }
-  claim if @stages[@shared_rules.size].value is :lists(lists) {
+  claim if @clash is none and @stages[@shared_rules.size].value is :lists(lists) {
     every member: Text { lists.is_banned(member) == is_banned_by(member, @rules) }
   }
+  claim if @clash is some(clash) {
+    are_contradictory(@setting.kind, @rules)
+      and clash.is_fair_to(@setting.kind, @rules)
+      and clash.is_highest_in(@setting.kind, @rules)
+  }
 
-pub fn Combined.new(setting: Setting) -> Combined {
-  Combined.stages(Stages {
+pub fn Stages.new(setting: Setting) -> Stages {
+  claim identical(result.setting.value, setting) and result.rules == []
+
+  Stages {
     setting: Frozen.of(setting),
     rules: proof_only([]),
+    clash: none,
     stages: [Frozen.of(Allowed.everything(setting.kind))],
     shared_rules: [],
-  })
-}
-
-pub fn Combined.of(setting: Setting, rules: [Rule]) -> Combined {
-  Combined.new(setting).with_all(rules)
+  }
 }
 
 // Adds rules below those that are already combined.
-pub fn Combined.with_all(take self, rules: [Rule]) -> Combined {
-  var combined = self
-  for rule in rules { combined = combined.with_rule(rule) }
-  combined
-}
+pub fn Stages.with_all(take self, rules: [Rule]) -> Stages {
+  claim identical(result.setting, old @setting) and result.rules == old @rules + rules
 
-// Once there's a clash, no rule below it matters.
-fn Combined.with_rule(take self, rule: Rule) -> Combined {
-  match take self {
-    :stages(stages) => stages.with_rule(rule)
-    :clash(clash) => :clash(clash)
+  // It makes no difference how the rules were split between calls.
+  claim if (old self).are_of(old @setting, old @rules) {
+    result.are_of(old @setting, old @rules + rules)
   }
+
+  var longer = self
+  for at, rule in rules {
+    invariant identical(longer.setting, old @setting) and longer.rules == old @rules + rules[..at]
+    invariant if (old self).are_of(old @setting, old @rules) {
+      longer.are_of(old @setting, old @rules + rules[..at])
+    }
+
+    longer = longer.with_rule(rule)
+  }
+
+  longer
 }
 
-fn Stages.with_rule(take self, rule: Rule) -> Combined {
-  left = @left().narrowed(rule.restriction) else {
+fn Stages.with_rule(take self, rule: Rule) -> Stages {
+  claim identical(result.setting, old @setting) and result.rules == old @rules + [rule]
+
+  rules: ProofOnly<List<Rule>> = proof_only(@rules + [rule])
+  if @clash is not none { return Stages { ..self, rules } }
+  left = @stages[@shared_rules.size].narrowed(rule.restriction) else {
     suspects = @shared_rules.map(shared => shared.value) + [rule]
-    return :clash(Frozen.of(Clash.among(@setting.kind, suspects)))
+    prove suspects == rules
+    clash = Frozen.of(Clash.among(@setting.kind, suspects))
+    return Stages { ..self, rules, clash }
   }
 
-  Stages { setting, rules, stages, shared_rules } = take self
-  :stages(Stages {
+  Stages { setting, stages, shared_rules, .. } = take self
+  Stages {
     setting,
-    rules: proof_only(rules + [rule]),
+    rules,
+    clash: none,
     stages: stages + [Frozen.of(left)],
     shared_rules: shared_rules + [Frozen.of(rule)],
-  })
+  }
 }
 
 // What all of the rules allow. Its pool may still have banned members in it.
-pub fn Stages.left(self) -> read Allowed { @stages[@shared_rules.size].value }
+pub fn Stages.left(self) -> read Allowed {
+  proved require @clash is none
+  claim every value: Value { result.has(value) == @setting.kind.is_legal(value, @rules) }
+  claim if result is :lists(lists) {
+    every member: Text { lists.is_banned(member) == is_banned_by(member, @rules) }
+  }
+
+  @stages[@shared_rules.size].value
+}
 
 pub fn Stages.resolve(self, wanted: Value) -> Resolution fails Problem {
+  proved require @clash is none
   claim succeeds == @setting.kind.has(wanted)
   claim if succeeds {
     result.wanted == wanted and result.is_right_for(@setting, @rules)
@@ -111,3 +139,21 @@ pub fn Stages.resolve(self, wanted: Value) -> Resolution fails Problem {
 
   resolution
 }
+
+// Whether these are what combining the rules afresh would give.
+pub spec fn Stages.are_of(self, setting: Setting, rules: [Rule]) -> Bool {
+  identical(@setting.value, setting)
+    and @rules == rules
+    and identical(stages_of(setting, rules), self)
+}
+
+pub spec fn stages_of(setting: Setting, rules: [Rule]) -> Stages? {
+  last = rules.last() else return first_stage(setting)
+  next_stage(stages_of(setting, rules[..rules.size - 1]), last)
+}
+
+// Only the claims use these two. A spec function can't assume that the code it calls returns, so
+// their results are optional.
+fn first_stage(setting: Setting) -> Stages? { Stages.new(setting) }
+
+fn next_stage(stages: Stages?, rule: Rule) -> Stages? { (try stages).with_rule(rule) }

@@ -121,6 +121,26 @@ proof fn outcome_follows_path(org: Hierarchy, level: Str, setting: Str) {
   rules_follow_path(org.tree, org.entries[setting].rulebook, level)
 }
 
+proof fn change_is_foreseen(
+  org: Hierarchy,
+  earlier: Hierarchy,
+  proposed: Edition,
+  setting: Str,
+  level: Str,
+) {
+  require org.entries.has(setting), earlier.entries.has(setting), identical(org.tree, earlier.tree)
+  require identical(org.declared(setting), earlier.declared(setting))
+  require org.wanted_by(level, setting) == earlier.wanted_by(level, setting)
+  require every who: Text {
+    proposed.imposed_by(who) == org.entries[setting].rulebook.imposed_by(who)
+  }
+
+  claim org.outcome(level, setting) == earlier.outcome_under(proposed, level, setting)
+
+  closest_is_inherited(earlier, level, setting)
+  edition_follows_path(org.tree, org.entries[setting].rulebook, proposed, level)
+}
+
 proof fn path_decides(a: Entry, b: Entry, chart: Chart, level: Str) {
   require chart.has(level), identical(a.setting, b.setting)
   require every who: Text {
