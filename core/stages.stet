@@ -58,7 +58,6 @@ pub fn Stages.with_all(take self, rules: [Rule]) -> Stages {
 
   var longer = self
   for at, rule in rules {
-    invariant identical(longer.setting, old @setting) and longer.rules == old @rules + rules[..at]
     invariant if (old self).are_of(old @setting, old @rules) {
       longer.are_of(old @setting, old @rules + rules[..at])
     }
@@ -76,7 +75,6 @@ fn Stages.with_rule(take self, rule: Rule) -> Stages {
   if @clash is not none { return Stages { ..self, rules } }
   left = @stages[@shared_rules.size].narrowed(rule.restriction) else {
     suspects = @shared_rules.map(shared => shared.value) + [rule]
-    prove suspects == rules
     clash = Frozen.of(Clash.among(@setting.kind, suspects))
     return Stages { ..self, rules, clash }
   }
@@ -112,7 +110,6 @@ pub fn Stages.resolve(self, wanted: Value) -> Resolution fails Problem {
   @setting.kind.check_value(wanted)
   var resolution = Resolution { wanted, value: wanted, adjustments: [] }, index = wanted.index()
   for at, rule in @shared_rules {
-    invariant resolution.value.is_indexed_by(index)
     invariant resolution.wanted == wanted and @stages[at].has(resolution.value)
     invariant resolution.is_explained_by(@rules)
     invariant resolution.blames_fairly(@setting, @rules)

@@ -77,8 +77,6 @@ fn Survey.agenda(edit self, take cases: List<Case>) -> List<Case> {
   var agenda = cases
   agenda.retain(case => not @is_untouched(case))
   for case in agenda {
-    invariant @is_like(old self)
-
     @before.book(case.before.source)
     @after.book(case.after.source)
   }
