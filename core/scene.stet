@@ -6,7 +6,7 @@ part of hierarchy
 // rules or the value that they stand for.
 type Standing {
   source: Str?,  // The closest level, at or above this one, that has restrictions.
-  wisher: Str?,  // The first level that was found to have saved what this one wants.
+  wisher: Str?,  // The first level found to have saved what this one wants, if any did.
 }
 
 type Scene {
@@ -139,6 +139,7 @@ fn Scene.turns(edit self) -> Map<Str?, Int> {
   turns
 }
 
+// Uses one of the source's bookings, which `combine` does itself.
 fn Scene.outcome(edit self, take standing: Standing) -> Frozen<Outcome> {
   proved require @has(standing.source)
   claim @outcome_at(standing) == result.value

@@ -1,7 +1,7 @@
 // What mustn't multiply in the time that a call takes. Each test has two things that are large, at
 // sizes where their product goes over a test's time limit.
 
-import limits { Change, Hierarchy, Limits, ListPolicy, Restriction, Rule, Setting, Value }
+import limits { Change, Hierarchy, Limits, ListPolicy, Restriction, Rule, Setting, Step, Value }
 
 fn numbered(stem: Str, count: Size) -> List<Text> { List.filled_by(count, at => "{stem}{at}") }
 
@@ -141,5 +141,28 @@ test "each further person who's like another adds little to a preview's time, li
     expect org.preview_reorganization([:move("acme", under: "globex")])
         .count(impact => impact.level.starts_with("person"))
       == affected
+  }
+}
+
+test "a long rule isn't combined again for each pair of departments that people move between" {
+  var org = two_companies(), steps = List<Step>()
+  departments = numbered("department ", 100)
+  for from in departments {
+    org.add_level(from, under: "acme")
+    org.restrict(from, "plugins", Form.pool.restriction("m", 10_000))
+    for to in departments {
+      org.add_level("{from} to {to}", under: from)
+      steps.push(:move("{from} to {to}", under: to))
+    }
+  }
+
+  expect org.preview_reorganization(steps) == []
+}
+
+test "a transfer that leaves someone's rules and wish alone costs its preview nothing for them" {
+  var org = two_companies()
+  org.restrict("acme", "plugins", Form.ban.restriction("m", 100_000))
+  for _ in 0..20_000 {
+    expect org.preview_reorganization([:move("ann", under: "legal")]) == []
   }
 }
