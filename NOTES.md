@@ -65,6 +65,7 @@ None.
 - `Limits.combine` refuses a mistake in any rule, even if the rules above it already clash.
 - A repaired list keeps the order and the repeats of what stays. Missing members go at the end, in the
   order that they were required.
+- Only a plain space at either end of an item gets it quoted. A tab or a line break is shown as it is.
 - Names are compared exactly, and a level's name is unique in its whole hierarchy. There may be
   several top levels.
 - A step whose two names are both unknown is refused for the first.

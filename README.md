@@ -146,31 +146,57 @@ the settings in the order that they were declared, and each one's levels in the 
 added.
 
 ## Time and memory
-In bench/main.stet, resolving a number for a million people takes about a second, and so does
-previewing a cap on all of them. Previewing a move of all of them takes about twice as long.
+In bench/main.stet, resolving a number for a million people takes under two seconds, and so does
+previewing a cap on all of them, or a move of all of them.
 
 A transfer or a leaver doesn't cost a pass over everybody, and nor does its preview. In
 bench/reorganize.stet, 10,000 of them among 100,000 people take about 30 ms together, and previewing
 a takeover of everyone peaks at 55 MB. A merge takes time for each level directly under the one that
 goes, and a preview for each setting of each level that's moved or taken along.
 
-In bench/bans.stet, resolving a list of 100,000 members under a ban of 50,000 takes about 40 ms.
-Members can be banned one at a time: resolving under 8,000 separate bans takes about 15 ms.
+In bench/bans.stet, resolving a list of 100,000 members under a ban of 50,000 takes about 50 ms.
+Members can be banned one at a time: in bench/rules.stet, a saved list of that length takes about
+30 ms under 8,000 separate bans that don't touch it.
 
-In either preview, people who want the same value under the same rules share one explanation,
-whether they inherit that value or each saved it. Each further one costs 100 to 200 bytes. But an
-affected person who wants a value that nobody else under those rules does, or who has restrictions of
-their own, costs a whole explanation, in which every adjustment holds two values. bench/apps.stet has
-50,000 people in 200 departments, with 25 apps required one by one, and previews requiring one more:
+Each `resolve` or `limits` on a Hierarchy combines the level's rules afresh, so it pays for all of a
+long ban or pool, however short the person's list is:
+
+| Under | Each resolve takes | 50,000 people, one by one, take |
+|-|-:|-:|
+| A pool of 5,000 members | 0.5 ms | 27 seconds |
+| 1,000 separate bans | 0.8 ms | 40 seconds |
+| One ban of 50,000 members | 5 ms | over 4 minutes |
+
+For many people under the same rules, call `limits` once, and pass what each of them wants to its
+`resolve`. Under that pool, 50,000 of those take 20 ms.
+
+Either preview works out each wanted value once for each set of rules. Each further person who wants
+the same value under the same rules takes about a microsecond, whether or not they're listed, and
+however many rules there are. A team with restrictions of its own shares all that's handed down to it,
+and the rules of levels that are neither above nor under a change cost its preview nothing. In
+bench/rules.stet:
+
+| Scenario | What's previewed | Time | The program's peak memory |
+|-|-|-:|-:|
+| `rare_ban` | One more ban, for 50,000 people under 1,000 separate ones. | 15 ms | 14 MB |
+| `many_teams` | A ban, for 4,000 teams with a ban each, under a pool of 5,000. | 30 ms | 14 MB |
+| `own_caps` | A cap for each of 100,000 people in turn, which is then added. | 200 ms | 42 MB |
+
+People who want the same value under the same rules also share one explanation, whether they inherit
+that value or each saved it. Each further one costs 100 to 200 bytes. But an affected level that wants
+a value that nobody else under those rules does, or that has restrictions of its own, costs a whole
+explanation, in which every adjustment holds two values. One that isn't affected costs a few hundred
+bytes. bench/apps.stet has 50,000 people in 200 departments, with 25 apps required one by one, and
+previews requiring one more:
 
 | Scenario | Who differs | The program's peak memory |
 |-|-|-:|
-| `one_more` | Nobody. | 15 MB |
-| `two_editors` | Each person saved one of two lists. | 23 MB |
-| `department_tools` | Five of the 25 apps are each department's own. | 60 MB |
+| `one_more` | Nobody. | 17 MB |
+| `two_editors` | Each person saved one of two lists. | 25 MB |
+| `department_tools` | Five of the 25 apps are each department's own. | 30 MB |
 | `some_unique` | One person in ten saved a list that nobody else did, which costs 67 KB each. | 350 MB |
 | `all_unique` | Everyone did. | 3.4 GB |
-| `own_rules` | Everyone has a restriction of their own. | 3.7 GB |
+| `own_rules` | Everyone has a restriction of their own. | 3.4 GB |
 
 An impact's `before` and `after`, an adjustment's `rule`, a preview's clash and the `pool` in
 `allowed()` are shared, as `Frozen` values. Read them as usual, add `.value` to compare one with a
@@ -179,13 +205,22 @@ plain value, and use `Frozen.of` to build one. So `impact.after.value` is the wh
 
 Some costs grow faster than the input:
 - Each rule keeps its own copy of the required members, the forced list or the listed numbers that
-  hold so far. So require many members in one restriction: 8,000 separate ones take 3 GB.
-- The previews and `clashes` combine the rules afresh for each level that has restrictions of its own,
-  and each such level in a preview has its own copy of the rules that it blames. For 10,000 of them
-  under a pool of 5,000 members, a call takes 2 to 4 seconds.
-- Time grows with the square of a hierarchy's depth in those calls, and with the square of the
-  number of restrictions that one level adds. It reaches a second at about 10,000 and 20,000, or for
-  a reorganization's preview, at a depth of about 5,000.
+  hold so far. So require many members in one restriction: resolving under 8,000 separate ones takes
+  6 GB. And where a long list is required or forced, ban many members in one restriction too: 200
+  separate bans after a required list of 100,000 take 1.2 GB. A preview holds those copies for one
+  team at a time, except for the teams that people are moving into.
+- An explanation holds the whole list twice for each rule that changes it. Resolving 100,000 members
+  under 200 separate bans that each drop one takes 2 GB. So does a preview that lists 1,600 teams with
+  restrictions of their own, if their list has 5,000 members.
+- A clash holds its own copy of the rules that it blames. A preview in which 1,000 teams' own rules
+  each clash with a pool of 5,000 takes 200 MB.
+- A preview goes through all the rules that bind a level if it has restrictions of its own, or a wish
+  that's new under them. For 10,000 such levels under 1,000 separate bans, that takes 0.6 seconds.
+- `clashes` combines the rules afresh for each level that has had restrictions of its own. For 10,000
+  of them under a pool of 5,000 members, it takes 8 seconds.
+- If each level of a deep hierarchy has restrictions, time grows with the square of its depth in the
+  previews and `clashes`, and reaches a second at a depth of 3,000 to 5,000. It also grows with the
+  square of the number of restrictions that one level adds, and reaches a second at about 6,000.
 
 ## What's proved
 These hold for every hierarchy, and for the whole range of Int. A rule *binds* the level that imposes
@@ -273,6 +308,10 @@ calls that fail.
   copied for each rule or person.
 - That people who are alike cost a preview little memory, and that it keeps no explanation for those
   it doesn't affect.
+- That each further person who's like another costs a preview little time, and that the rules of
+  unrelated levels cost it nothing.
+- That a preview doesn't hold a copy of what's handed down for each team with rules of its own.
+- That a short ban doesn't cost a pass over a long saved list.
 - That a transfer or a leaver doesn't cost a pass over everybody.
 
 Two things are checked at run time, and panic if a caller gets them wrong: a step's size is at least
