@@ -179,8 +179,8 @@ bench/rules.stet:
 | Scenario | What's previewed | Time | The program's peak memory |
 |-|-|-:|-:|
 | `rare_ban` | One more ban, for 50,000 people under 1,000 separate ones. | 15 ms | 14 MB |
-| `many_teams` | A ban, for 4,000 teams with a ban each, under a pool of 5,000. | 30 ms | 14 MB |
-| `own_caps` | A cap for each of 100,000 people in turn, which is then added. | 200 ms | 42 MB |
+| `many_teams` | A ban, for 4,000 teams with a ban each, under a pool of 5,000. | 30 ms | 11 MB |
+| `own_caps` | A cap for each of 100,000 people in turn, which is then added. | 300 ms | 42 MB |
 
 People who want the same value under the same rules also share one explanation, whether they inherit
 that value or each saved it. Each further one costs 100 to 200 bytes. But an affected level that wants
@@ -210,8 +210,8 @@ Some costs grow faster than the input:
   separate bans after a required list of 100,000 take 1.2 GB. A preview holds those copies for one
   team at a time, except for the teams that people are moving into.
 - An explanation holds the whole list twice for each rule that changes it. Resolving 100,000 members
-  under 200 separate bans that each drop one takes 2 GB. So does a preview that lists 1,600 teams with
-  restrictions of their own, if their list has 5,000 members.
+  under 200 separate bans that each drop one takes 2 GB. A preview that changes a list of 5,000
+  members for 1,000 teams with restrictions of their own takes 1.3 GB.
 - A clash holds its own copy of the rules that it blames. A preview in which 1,000 teams' own rules
   each clash with a pool of 5,000 takes 200 MB.
 - A preview goes through all the rules that bind a level if it has restrictions of its own, or a wish
