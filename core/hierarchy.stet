@@ -355,6 +355,8 @@ pub fn Hierarchy.clashes(self) -> List<ClashReport> {
       }
 
       if @clash_starting_at(level, setting) is some(clash) {
+        // Stating this first keeps the proof quick.
+        prove not levels[..at].has(level) and not is_reported(reports, level, setting)
         reports.push(ClashReport { setting, level, clash })
       }
     }
