@@ -1,12 +1,8 @@
 import limits { Change, Clash, Hierarchy, Limits, Restriction, Rule, Setting, Step }
+import ./acme { acme }
 
-fn acme() -> Hierarchy {
-  var org = Hierarchy.new()
-  org.add_level("Acme", under: none)
-  for department in ["Finance", "Sales"] { org.add_level(department, under: "Acme") }
-  for person in ["Ann", "Bob"] { org.add_level(person, under: "Finance") }
-  org.add_level("Cy", under: "Sales")
-  org.declare("plugins", Setting.list(["mail", "chat"], :nearest))
+fn with_torrents() -> Hierarchy {
+  var org = acme(default_plugins: ["mail", "chat"])
   org.prefer("Ann", "plugins", :list(["vim", "torrent", "git", "torrent"]))
   org.prefer("Cy", "plugins", :list(["torrent"]))
   org
@@ -19,7 +15,7 @@ fn preview(org: Hierarchy, level: Str, change: Change) -> List<Text> {
 }
 
 test "a ban drops every repeat of a member, until it's lifted" {
-  var org = acme()
+  var org = with_torrents()
   ban = Restriction.ban_members(["torrent"])
   for_ann = "[vim, git] ([vim, torrent, git, torrent] became [vim, git] "
     + "because Acme bans the members [torrent])"
@@ -36,7 +32,7 @@ test "a ban drops every repeat of a member, until it's lifted" {
 }
 
 test "bans add up, and each binds only its own branch" {
-  var org = acme()
+  var org = with_torrents()
   org.restrict("Acme", "plugins", :ban_members(["torrent"]))
   org.restrict("Finance", "plugins", :ban_members(["git", "torrent"]))
   expect plugins(org, "Ann")
@@ -52,7 +48,7 @@ test "bans add up, and each binds only its own branch" {
 }
 
 test "a ban applies to the default, and leaves the required members" {
-  var org = acme()
+  var org = with_torrents()
   org.restrict("Acme", "plugins", :require_members(["audit"]))
   org.restrict("Finance", "plugins", :ban_members(["chat"]))
   expect plugins(org, "Bob")
@@ -63,7 +59,7 @@ test "a ban applies to the default, and leaves the required members" {
 }
 
 test "a form isn't offered a banned member" {
-  var org = acme()
+  var org = with_torrents()
   org.restrict("Acme", "plugins", :only_members(["vim", "git", "mail", "torrent"]))
   org.restrict("Finance", "plugins", :ban_members(["torrent"]))
   expect org.resolve("Ann", "plugins").value == :list(["vim", "git"])
@@ -75,7 +71,7 @@ test "a form isn't offered a banned member" {
 }
 
 test "a form is told of a ban even where another rule keeps the member out" {
-  var org = acme()
+  var org = with_torrents()
   other = each(Restriction.only_members(["vim"]), Restriction.force(:list(["vim"])))
   org.restrict(each("Acme", "Ann"), "plugins", other)
   org.restrict("Finance", "plugins", :ban_members(["torrent", "torrent"]))
@@ -83,7 +79,7 @@ test "a form is told of a ban even where another rule keeps the member out" {
 }
 
 test "under reset, a list with a banned member gives way to what's left of the default" {
-  var org = acme()
+  var org = with_torrents()
   org.declare("tools", Setting.list(["mail", "chat"], :reset))
   org.prefer("Ann", "tools", :list(["vim", "torrent"]))
   org.prefer("Bob", "tools", :list(["vim"]))
@@ -98,7 +94,7 @@ test "under reset, a list with a banned member gives way to what's left of the d
 }
 
 test "moving into or out of a ban is previewed, and so is replacing it" {
-  var org = acme()
+  var org = with_torrents()
   org.restrict("Finance", "plugins", :ban_members(["torrent"]))
   steps: List<Step> = [:move("Cy", under: "Finance"), :move("Ann", under: "Sales")]
   expect org.preview_reorganization(steps).map(impact => "{impact}") == [
@@ -113,12 +109,12 @@ test "moving into or out of a ban is previewed, and so is replacing it" {
 }
 
 test "a ban of no members, or of one that nobody has, affects nobody" {
-  expect preview(acme(), "Acme", :add(:ban_members([]))) == []
-  expect preview(acme(), "Acme", :add(:ban_members(["miner"]))) == []
+  expect preview(with_torrents(), "Acme", :add(:ban_members([]))) == []
+  expect preview(with_torrents(), "Acme", :add(:ban_members(["miner"]))) == []
 }
 
 test "a ban on a number or a choice is refused, and changes nothing" {
-  var org = acme()
+  var org = with_torrents()
   setting = each(Setting.number(30, :nearest), Setting.choice(["torrent"], "torrent", :nearest))
   org.declare("other", setting)
   expect org.restrict("Acme", "other", :ban_members(["torrent"])) fails :wrong_kind(kind)
@@ -127,7 +123,7 @@ test "a ban on a number or a choice is refused, and changes nothing" {
 }
 
 test "a ban clashes with requiring or forcing the member, whichever is higher" {
-  var org = acme()
+  var org = with_torrents()
   ban = Restriction.ban_members(["torrent", "miner"])
   demand = each(Restriction.require_members(["torrent"]), Restriction.force(:list(["torrent"])))
   (upper, lower) = each((ban, demand), (demand, ban))
@@ -154,7 +150,7 @@ test "in a caller's own chain, a pool below a ban doesn't bring the member back"
 }
 
 test "a ban of a member that wasn't split or trimmed doesn't read as the one that was meant" {
-  var org = acme()
+  var org = with_torrents()
   org.prefer("Ann", "plugins", :list(["vim", "torrent", "miner"]))
   unsplit = Restriction.ban_members(["torrent, miner"])
   org.restrict("Acme", "plugins", unsplit)

@@ -1,68 +1,61 @@
-import limits { Change, Hierarchy, Outcome, Setting }
+import limits { Change, Outcome }
 import ./acme { acme }
 
 test "a preview lists just those whose value would change, and changes nothing" {
   var org = acme()
-  for person in ["ann", "cy"] { org.prefer(person, "timeout", :number(90)) }
-  expect org.preview("sales", "timeout", :add(:at_most(60))).map(impact => "{impact}")
-    == ["ann: 90 -> 60 (90 became 60 because sales allows at most 60)"]
-  expect org.resolve("ann", "timeout").value == :number(90)
+  for person in ["Ann", "Cy"] { org.prefer(person, "timeout", :number(90)) }
+  expect org.preview("Finance", "timeout", :add(:at_most(60))).map(impact => "{impact}")
+    == ["Ann: 90 -> 60 (90 became 60 because Finance allows at most 60)"]
+  expect org.resolve("Ann", "timeout").value == :number(90)
 }
 
 test "someone who's already held lower isn't affected by a new cap" {
   var org = acme()
-  org.prefer("ann", "timeout", :number(90))
-  org.restrict("sales", "timeout", :at_most(45))
-  expect org.preview("acme", "timeout", :add(:at_most(60))) == []
+  org.prefer("Ann", "timeout", :number(90))
+  org.restrict("Finance", "timeout", :at_most(45))
+  expect org.preview("Acme", "timeout", :add(:at_most(60))) == []
 }
 
 test "a preview shows who would be left with no value" {
   var org = acme()
-  org.restrict("legal", "timeout", :force(:number(90)))
-  expect org.preview("acme", "timeout", :add(:at_most(60))).map(impact => "{impact}") == [
-    "legal: 90 -> no value is legal: acme allows at most 60; legal forces 90",
-    "cy: 90 -> no value is legal: acme allows at most 60; legal forces 90",
+  org.restrict("Sales", "timeout", :force(:number(90)))
+  expect org.preview("Acme", "timeout", :add(:at_most(60))).map(impact => "{impact}") == [
+    "Sales: 90 -> no value is legal: Acme allows at most 60; Sales forces 90",
+    "Cy: 90 -> no value is legal: Acme allows at most 60; Sales forces 90",
   ]
 }
 
 test "loosening and lifting can be previewed too" {
   var org = acme()
-  org.restrict("acme", "timeout", :at_most(60))
-  org.restrict("cy", "timeout", :at_least(70))
-  expect org.preview("cy", "timeout", :lift(:at_least(70))).map(impact => "{impact}")
-    == ["cy: no value -> 30"]
-  expect org.preview("acme", "timeout", :replace(:at_most(60), :at_most(80)))
+  org.restrict("Acme", "timeout", :at_most(60))
+  org.restrict("Cy", "timeout", :at_least(70))
+  expect org.preview("Cy", "timeout", :lift(:at_least(70))).map(impact => "{impact}")
+    == ["Cy: no value -> 30"]
+  expect org.preview("Acme", "timeout", :replace(:at_most(60), :at_most(80)))
       .map(impact => "{impact}")
-    == ["cy: no value -> 70 (30 became 70 because cy requires at least 70)"]
+    == ["Cy: no value -> 70 (30 became 70 because Cy requires at least 70)"]
 }
 
 test "replacing a restriction with itself affects nobody" {
   var org = acme()
-  org.declare("plugins", Setting.list([], :nearest))
-  for plugin in ["audit", "vpn"] { org.restrict("acme", "plugins", :require_members([plugin])) }
+  for plugin in ["audit", "vpn"] { org.restrict("Acme", "plugins", :require_members([plugin])) }
   unedited = Change.replace(:require_members(["audit"]), :require_members(["audit"]))
-  expect org.preview("acme", "plugins", unedited) == []
-  org.apply("acme", "plugins", unedited)
-  expect org.resolve("ann", "plugins").value == :list(["audit", "vpn"])
+  expect org.preview("Acme", "plugins", unedited) == []
+  org.apply("Acme", "plugins", unedited)
+  expect org.resolve("Ann", "plugins").value == :list(["audit", "vpn"])
 }
 
 test "a change that would be refused can't be previewed" {
-  expect acme().preview("acme", "timeout", :lift(:at_most(1))) fails :unknown_rule(_)
-  expect acme().preview("acme", "timeout", :add(:only_members([]))) fails :wrong_kind("number")
-  expect acme().preview("acne", "timeout", :add(:at_most(1))) fails :unknown_level("acne")
+  expect acme().preview("Acme", "timeout", :lift(:at_most(1))) fails :unknown_rule(_)
+  expect acme().preview("Acme", "timeout", :add(:only_members([]))) fails :wrong_kind("number")
+  expect acme().preview("Acne", "timeout", :add(:at_most(1))) fails :unknown_level("Acne")
 }
 
 test "people who end at the same value each get their own explanation" {
-  var org = Hierarchy.new()
-  org.declare("timeout", Setting.number(30, :nearest))
-  org.add_level("Acme", under: none)
-  for department in ["Finance", "Sales"] {
-    org.add_level(department, under: "Acme")
-    org.restrict(department, "timeout", :at_most(60))
-  }
-
+  var org = acme()
+  org.add_level("Di", under: "Finance")
+  for department in ["Finance", "Sales"] { org.restrict(department, "timeout", :at_most(60)) }
   for person in ["Ann", "Bob", "Cy", "Di"] {
-    org.add_level(person, under: if person == "Cy" { "Sales" } else { "Finance" })
     org.prefer(person, "timeout", :number(if person == "Bob" { 70 } else { 90 }))
   }
 
@@ -87,11 +80,11 @@ test "people who end at the same value each get their own explanation" {
 
 test "a shared outcome is read like a plain one, and compared by its `.value`" {
   var org = acme()
-  org.prefer("bo", "timeout", :number(90))
-  expect org.preview("sales", "timeout", :add(:at_most(60))) is [impact]
+  org.prefer("Bob", "timeout", :number(90))
+  expect org.preview("Finance", "timeout", :add(:at_most(60))) is [impact]
     and impact.after.value() == :number(60)
     and impact.after is :resolved(resolution)
     and resolution.value == :number(60)
-    and resolution.adjustments[0].rule.level == "sales"
-    and impact.before.value == Outcome.resolved(org.resolve("bo", "timeout"))
+    and resolution.adjustments[0].rule.level == "Finance"
+    and impact.before.value == Outcome.resolved(org.resolve("Bob", "timeout"))
 }

@@ -1,13 +1,8 @@
-import limits { Hierarchy, Refusal, Rule, Setting, Step }
+import limits { Hierarchy, Refusal, Rule, Step }
+import ./acme { acme }
 
-fn acme() -> Hierarchy {
-  var org = Hierarchy.new()
-  org.add_level("Acme", under: none)
-  for department in ["Finance", "Sales"] { org.add_level(department, under: "Acme") }
-  for person in ["Ann", "Bob"] { org.add_level(person, under: "Finance") }
-  org.add_level("Cy", under: "Sales")
-  org.declare("timeout", Setting.number(30, :nearest))
-  org.declare("plugins", Setting.list([], :nearest))
+fn with_rules() -> Hierarchy {
+  var org = acme()
   org.restrict("Acme", "timeout", :at_most(60))
   org.restrict("Finance", "timeout", :at_most(45))
   org.restrict("Finance", "plugins", :require_members(["audit"]))
@@ -16,7 +11,7 @@ fn acme() -> Hierarchy {
   org
 }
 
-// All that can be asked about the levels of acme().
+// All that can be asked about Acme's levels.
 fn answers(org: Hierarchy) -> List<Text> {
   var lines: List<Text> = ["{org.top_levels()} {org.clashes()}"]
   for level in ["Acme", "Finance", "Sales", "Ann", "Bob", "Cy"] {
@@ -35,14 +30,14 @@ fn preview(org: Hierarchy, steps: [Step]) -> List<Text> {
 }
 
 fn expect_refused(steps: [Step], refusal: Refusal) {
-  var org = acme()
+  var org = with_rules()
   expect org.preview_reorganization(steps) fails found and found == refusal
   expect org.reorganize(steps) fails found and found == refusal
-  expect answers(org) == answers(acme())
+  expect answers(org) == answers(with_rules())
 }
 
 test "someone who transfers keeps their preference, and their place in the order" {
-  var org = acme()
+  var org = with_rules()
   org.reorganize([:move("Ann", under: "Sales")])
   expect org.parent_of("Ann") == "Sales" and org.children_of("Sales") == ["Ann", "Cy"]
   expect org.preference("Ann", "timeout") == :number(90)
@@ -54,7 +49,7 @@ test "someone who transfers keeps their preference, and their place in the order
 }
 
 test "a department takes its people along, even under one that was added later" {
-  var org = acme()
+  var org = with_rules()
   org.reorganize([:move("Finance", under: "Sales")])
   impacts = org.preview("Sales", "timeout", :add(:at_most(40)))
   expect impacts.map(impact => impact.level) == ["Finance", "Sales", "Ann", "Bob", "Cy"]
@@ -62,17 +57,17 @@ test "a department takes its people along, even under one that was added later" 
 }
 
 test "each step is taken on the result of those before it" {
-  var org = acme()
+  var org = with_rules()
   org.reorganize([:move("Ann", under: none), :move("Finance", under: "Ann")])
   expect org.top_levels() == ["Acme", "Ann"] and org.parent_of("Ann") is none
   expect org.parent_of("Finance") == "Ann"
 }
 
 test "no steps, or a move to where a level already is, does nothing" {
-  var org = acme()
+  var org = with_rules()
   org.reorganize([])
   org.reorganize([:move("Ann", under: "Finance"), :move("Acme", under: none)])
-  expect answers(org) == answers(acme())
+  expect answers(org) == answers(with_rules())
 }
 
 test "a level can't be moved under itself, or under anything below it" {
@@ -91,7 +86,7 @@ test "an unknown name comes before the other reasons, and the first name before 
 }
 
 test "a move that leaves someone with no value is made, and removing them ends the clash" {
-  var org = acme()
+  var org = with_rules()
   org.restrict("Cy", "timeout", :at_least(50))
   org.reorganize([:move("Cy", under: "Finance")])
   expect org.clashes().map(report => "{report}")
@@ -104,7 +99,7 @@ test "a move that leaves someone with no value is made, and removing them ends t
 }
 
 test "a removed level is unknown, and its name comes back as a new level" {
-  var org = acme()
+  var org = with_rules()
   org.prefer("Ann", "plugins", :list(["vim"]))
   org.reorganize([:remove("Ann")])
   expect org.resolve("Ann", "timeout") fails :unknown_level("Ann")
@@ -117,7 +112,7 @@ test "a removed level is unknown, and its name comes back as a new level" {
 }
 
 test "a department can be removed once earlier steps have emptied it" {
-  var org = acme()
+  var org = with_rules()
   org.reorganize([:move("Ann", under: "Sales"), :remove("Bob"), :remove("Finance")])
   expect org.children_of("Acme") == ["Sales"]
 }
@@ -146,7 +141,7 @@ test "a step can't name a level that an earlier one removed" {
 }
 
 test "a leaver doesn't reorder the others, in the chart, in a preview or in the clashes" {
-  var org = acme()
+  var org = with_rules()
   for person in ["Di", "Ed", "Flo"] { org.add_level(person, under: "Finance") }
   for person in ["Bob", "Ed", "Di", "Flo"] { org.restrict(person, "timeout", :at_least(50)) }
   org.reorganize([:remove("Bob")])
@@ -157,7 +152,7 @@ test "a leaver doesn't reorder the others, in the chart, in a preview or in the 
 }
 
 test "a merge hands over the people, and not the restrictions" {
-  var org = acme()
+  var org = with_rules()
   org.reorganize([:merge("Finance", into: "Sales")])
   expect org.children_of("Sales") == ["Ann", "Bob", "Cy"]
   expect org.resolve("Finance", "timeout") fails :unknown_level("Finance")
@@ -170,7 +165,7 @@ test "a merge hands over the people, and not the restrictions" {
 }
 
 test "a merge takes those who have just arrived, and not those who have just left" {
-  var org = acme()
+  var org = with_rules()
   org.reorganize([
     :move("Cy", under: "Finance"),
     :move("Ann", under: none),
@@ -190,7 +185,7 @@ test "a level can't be merged into itself or into anything below it, even if it'
 }
 
 test "a transfer's preview has each setting, with the outcomes before and after" {
-  org = acme()
+  org = with_rules()
   transfer = Step.move("Ann", under: "Sales")
   expect preview(org, [transfer]) == [
     "timeout at Ann: 45 -> 60 (90 became 60 because Acme allows at most 60)",
@@ -199,18 +194,18 @@ test "a transfer's preview has each setting, with the outcomes before and after"
 
   expect org.preview_reorganization([transfer]).map(impact => "{impact.before}")
     == ["timeout", "plugins"].map(setting => "{org.resolve("Ann", setting)}")
-  expect answers(org) == answers(acme())
+  expect answers(org) == answers(with_rules())
 }
 
 test "a preview reaches those who are taken along, unless their value stays" {
-  expect preview(acme(), [:move("Finance", under: "Sales")]) == [
+  expect preview(with_rules(), [:move("Finance", under: "Sales")]) == [
     "timeout at Finance: 30 -> 45 (50 became 45 because Finance allows at most 45)",
     "timeout at Bob: 30 -> 45 (50 became 45 because Finance allows at most 45)",
   ]
 }
 
 test "a merge's preview leaves out the level that goes" {
-  expect preview(acme(), [:merge("Finance", into: "Sales")]) == [
+  expect preview(with_rules(), [:merge("Finance", into: "Sales")]) == [
     "timeout at Ann: 45 -> 60 (90 became 60 because Acme allows at most 60)",
     "timeout at Bob: 30 -> 50",
     "plugins at Ann: [audit] -> []",
@@ -219,7 +214,7 @@ test "a merge's preview leaves out the level that goes" {
 }
 
 test "a preview shows a value that's lost to a clash, and one that comes back" {
-  var org = acme()
+  var org = with_rules()
   org.restrict("Cy", "timeout", :at_least(50))
   expect preview(org, [:move("Cy", under: "Finance")]) == [
     "timeout at Cy: 50 -> no value is legal: Finance allows at most 45; Cy requires at least 50",
@@ -233,15 +228,15 @@ test "a preview shows a value that's lost to a clash, and one that comes back" {
 
 test "a preview compares now with the end of the last step" {
   transfer = Step.move("Ann", under: "Sales")
-  expect preview(acme(), []) == []
-  expect preview(acme(), [transfer, :move("Ann", under: "Finance")]) == []
-  expect preview(acme(), [transfer, :remove("Bob"), :remove("Finance")])
-    == preview(acme(), [transfer])
-  expect preview(acme(), [:move("Finance", under: "Sales"), :remove("Bob")]).size == 1
+  expect preview(with_rules(), []) == []
+  expect preview(with_rules(), [transfer, :move("Ann", under: "Finance")]) == []
+  expect preview(with_rules(), [transfer, :remove("Bob"), :remove("Finance")])
+    == preview(with_rules(), [transfer])
+  expect preview(with_rules(), [:move("Finance", under: "Sales"), :remove("Bob")]).size == 1
 }
 
 test "a preview keeps the order that levels were added in, whoever ends up on top" {
-  expect preview(acme(), [:move("Ann", under: none), :move("Finance", under: "Ann")]) == [
+  expect preview(with_rules(), [:move("Ann", under: none), :move("Finance", under: "Ann")]) == [
     "timeout at Finance: 30 -> 45 (90 became 45 because Finance allows at most 45)",
     "timeout at Ann: 45 -> 90",
     "timeout at Bob: 30 -> 45 (90 became 45 because Finance allows at most 45)",

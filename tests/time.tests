@@ -2,6 +2,7 @@
 // sizes where their product goes over a test's time limit.
 
 import limits { Change, Hierarchy, Limits, ListPolicy, Restriction, Rule, Setting, Step, Value }
+import ./acme { acme }
 
 fn numbered(stem: Str, count: Size) -> List<Text> { List.filled_by(count, at => "{stem}{at}") }
 
@@ -51,13 +52,9 @@ test "once it's combined, a long rule doesn't cost a pass over it for each short
   for _ in 0..20_000 { expect combined.resolve(wanted).value == wanted }
 }
 
-// Ann and Bo are in sales, under acme. Legal is under acme too, and globex is at the top.
 fn two_companies() -> Hierarchy {
-  var org = Hierarchy.new()
-  org.declare("plugins", Setting.list(["a", "b"], :nearest))
-  for top in ["acme", "globex"] { org.add_level(top, under: none) }
-  for department in ["sales", "legal"] { org.add_level(department, under: "acme") }
-  for person in ["ann", "bo"] { org.add_level(person, under: "sales") }
+  var org = acme(default_plugins: ["a", "b"])
+  org.add_level("Globex", under: none)
   org
 }
 
@@ -76,13 +73,13 @@ fn Clutter.add_under(self, edit org: Hierarchy, parent: Str) {
 test "a preview costs nothing for the rules of levels that are neither above nor under it" {
   var org = two_companies()
   (own, other) = (Restriction.ban_members(["a"]), Restriction.ban_members(["b"]))
-  org.restrict("ann", "plugins", own)
-  each(Clutter.all).add_under(edit org, each("sales", "legal", "globex"))
+  org.restrict("Ann", "plugins", own)
+  each(Clutter.all).add_under(edit org, each("Finance", "Sales", "Globex"))
 
   changes: List<Change> = [:add(other), :lift(own), :replace(own, other)]
   for _ in 0..3_000 {
-    for change in changes { expect org.preview("ann", "plugins", change).size == 1 }
-    expect org.preview_reorganization([:move("bo", under: "ann")]).size == 1
+    for change in changes { expect org.preview("Ann", "plugins", change).size == 1 }
+    expect org.preview_reorganization([:move("Bob", under: "Ann")]).size == 1
   }
 }
 
@@ -148,7 +145,7 @@ test "a long rule isn't combined again for each pair of departments that people 
   var org = two_companies(), steps = List<Step>()
   departments = numbered("department ", 100)
   for from in departments {
-    org.add_level(from, under: "acme")
+    org.add_level(from, under: "Acme")
     org.restrict(from, "plugins", Form.pool.restriction("m", 10_000))
     for to in departments {
       org.add_level("{from} to {to}", under: from)
@@ -161,8 +158,8 @@ test "a long rule isn't combined again for each pair of departments that people 
 
 test "a transfer that leaves someone's rules and wish alone costs its preview nothing for them" {
   var org = two_companies()
-  org.restrict("acme", "plugins", Form.ban.restriction("m", 100_000))
+  org.restrict("Acme", "plugins", Form.ban.restriction("m", 100_000))
   for _ in 0..20_000 {
-    expect org.preview_reorganization([:move("ann", under: "legal")]) == []
+    expect org.preview_reorganization([:move("Ann", under: "Sales")]) == []
   }
 }
