@@ -163,3 +163,16 @@ test "a ban of a member that wasn't split or trimmed doesn't read as the one tha
     == "[vim, miner] ([vim, torrent, miner] became [vim, miner] "
       + `because Acme bans the members [torrent, " miner"])`
 }
+
+test "a clash and a refusal quote their members too" {
+  var org = acme()
+  org.restrict("Acme", "plugins", :ban_members(["a,b"]))
+  org.restrict("Sales", "plugins", :require_members(["a,b", "c"]))
+  expect org.clashes().map(report => "{report}") == [
+    `plugins at Sales: no value is legal: Acme bans the members ["a,b"]; `
+      + `Sales requires the members ["a,b", c]`,
+  ]
+
+  expect org.lift("Acme", "plugins", :ban_members(["a", "b "])) fails problem
+    and "{problem}" == `there's no rule that Acme bans the members [a, "b "]`
+}

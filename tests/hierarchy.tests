@@ -113,6 +113,16 @@ test "clashes are reported for every setting that has one" {
     == ["timeout at Finance", "retries at Finance", "retries at Cy"]
 }
 
+test "clashes go by who restricted the setting first, even if that was lifted" {
+  var org = acme()
+  org.restrict("Acme", "timeout", :at_most(60))
+  org.restrict("Sales", "timeout", :at_least(5))
+  org.lift("Sales", "timeout", :at_least(5))
+  org.restrict("Finance", "timeout", :at_least(70))
+  org.restrict("Sales", "timeout", :at_least(80))
+  expect org.clashes().map(report => report.level) == ["Sales", "Finance"]
+}
+
 test "departments that disagree don't clash, since neither is under the other" {
   var org = acme()
   org.restrict("Finance", "timeout", :at_least(90))

@@ -1,4 +1,4 @@
-import limits { Change, Outcome }
+import limits { Change, Clash, Outcome }
 import ./acme { acme }
 
 test "a preview lists just those whose value would change, and changes nothing" {
@@ -36,6 +36,20 @@ test "loosening and lifting can be previewed too" {
     == ["Cy: no value -> 70 (30 became 70 because Cy requires at least 70)"]
 }
 
+test "a preview leaves out someone who only goes from one clash to another" {
+  var org = acme()
+  org.restrict("Acme", "timeout", :at_most(60))
+  org.restrict("Sales", "timeout", :at_most(65))
+  org.restrict("Cy", "timeout", :at_least(70))
+  expect org.resolve("Cy", "timeout") fails Clash(clash)
+    and "{clash}" == "no value is legal: Acme allows at most 60; Cy requires at least 70"
+  expect org.preview("Acme", "timeout", :lift(:at_most(60))) == []
+
+  org.lift("Acme", "timeout", :at_most(60))
+  expect org.resolve("Cy", "timeout") fails Clash(clash)
+    and "{clash}" == "no value is legal: Sales allows at most 65; Cy requires at least 70"
+}
+
 test "replacing a restriction with itself affects nobody" {
   var org = acme()
   for plugin in ["audit", "vpn"] { org.restrict("Acme", "plugins", :require_members([plugin])) }
@@ -43,6 +57,18 @@ test "replacing a restriction with itself affects nobody" {
   expect org.preview("Acme", "plugins", unedited) == []
   org.apply("Acme", "plugins", unedited)
   expect org.resolve("Ann", "plugins").value == :list(["audit", "vpn"])
+}
+
+test "a replacement goes last, which can reorder everyone's list" {
+  var org = acme()
+  for plugin in ["audit", "vpn"] { org.restrict("Acme", "plugins", :require_members([plugin])) }
+  change = Change.replace(:require_members(["audit"]), :require_members(["audit", "vpn"]))
+  impacts = org.preview("Acme", "plugins", change)
+  expect impacts.map(impact => impact.level) == ["Acme", "Finance", "Sales", "Ann", "Bob", "Cy"]
+  for impact in impacts {
+    expect impact.before.value() == :list(["audit", "vpn"])
+    expect impact.after.value() == :list(["vpn", "audit"])
+  }
 }
 
 test "a change that would be refused can't be previewed" {

@@ -243,3 +243,24 @@ test "a preview keeps the order that levels were added in, whoever ends up on to
     "plugins at Ann: [audit] -> []",
   ]
 }
+
+test "a merge can lose a limit, though its preview is empty" {
+  var org = acme()
+  org.restrict("Finance", "timeout", :at_most(45))
+  merge = Step.merge("Finance", into: "Sales")
+  expect preview(org, [merge]) == []
+  expect not org.limits("Ann", "timeout").permits(:number(90))
+  org.reorganize([merge])
+  expect org.limits("Ann", "timeout").permits(:number(90))
+}
+
+test "someone who inherits another preference is listed only if it gives another value" {
+  var org = acme()
+  org.restrict("Acme", "timeout", :at_most(45))
+  org.prefer("Finance", "timeout", :number(50))
+  cases: List<(Int, List<Text>)> = [(50, []), (90, []), (40, ["timeout at Ann: 45 -> 40"])]
+  for (saved, expected) in cases {
+    org.prefer("Sales", "timeout", :number(saved))
+    expect preview(org, [:move("Ann", under: "Sales")]) == expected
+  }
+}
