@@ -154,7 +154,7 @@ bench/reorganize.stet, 10,000 of them among 100,000 people take about 30 ms toge
 a takeover of everyone peaks at 55 MB. A merge takes time for each level directly under the one that
 goes, and a preview for each setting of each level that's moved or taken along.
 
-In bench/bans.stet, resolving a list of 100,000 members under a ban of 50,000 takes about 50 ms.
+In bench/rules.stet, resolving a list of 100,000 members under a ban of 50,000 takes about 50 ms.
 Members can be banned one at a time: in bench/rules.stet, a saved list of that length takes about
 30 ms under 8,000 separate bans that don't touch it.
 

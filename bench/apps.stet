@@ -1,7 +1,9 @@
 // Previews a change to the required apps of 50,000 people in 200 departments. Name a scenario, as
-// in `apps one_more`, and measure the program's peak memory.
+// in `apps one_more`, and measure the program's peak memory. The time that it prints includes
+// building the hierarchy.
 
 import limits { Change, Hierarchy, Impact, Setting }
+import ./common { numbered, report }
 
 const people = 50_000
 const departments = 200
@@ -14,8 +16,6 @@ type Scenario =
   | some_unique
   | all_unique
   | own_rules
-
-fn numbered(stem: Str, count: Size) -> List<Text> { List.filled_by(count, at => "{stem}{at}") }
 
 fn Scenario.saved_app(self, person: Int) -> Text? {
   match self {
@@ -63,7 +63,7 @@ fn Scenario.preview(self) -> List<Impact> {
 
 fn main() -> u8 {
   if Env.args() is [name] and Scenario.from_name(name) is some(scenario) {
-    Console.print("{scenario.preview().size} affected")
+    report(() => scenario.preview(), impacts => "{impacts.size} affected")
     return 0
   }
 

@@ -1,4 +1,4 @@
-// What the previews say. test/preview_memory.py checks what they cost.
+// What the previews say. test/costs.py checks what they cost.
 
 import limits { Outcome, Resolution }
 

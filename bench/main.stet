@@ -1,17 +1,14 @@
 // Times the package on a wide organization, a deep chain and long lists.
 
 import limits { Hierarchy, Setting, Step }
+import ./common { numbered, report }
 
 const people = 1_000_000
 const departments = 1_000
 const depth = 2_000
 const list_size = 100_000
 
-fn timed<E>(job: Str, work: fn() -> Int fails E) fails E {
-  start = Clock.monotonic()
-  count = work()
-  Console.print("{job}: {count} in {(Clock.monotonic() - start).ms()} ms")
-}
+fn timed<E>(job: Str, work: fn() -> Int fails E) fails E { report(work, count => "{job}: {count}") }
 
 fn wide() {
   var org = Hierarchy.new()
@@ -22,7 +19,7 @@ fn wide() {
     org.restrict("department {at}", "timeout", :step(1 + at % 10, origin: 0))
   }
 
-  names = List.filled_by(people, at => "person {at}")
+  names = numbered("person ", people)
   timed("people added", () => {
     for at, name in names {
       org.add_level(name, under: "department {at % departments}")
@@ -66,7 +63,7 @@ fn deep() {
 }
 
 fn long_lists() {
-  items = List.filled_by(list_size, at => "item {at}")
+  items = numbered("item ", list_size)
   half = items[..list_size / 2]
   var org = Hierarchy.new()
   org.add_level("top", under: none)

@@ -2,14 +2,13 @@
 // prints a count and the time that the work took, leaving out building the hierarchy.
 
 import limits { Hierarchy, Setting, SettingImpact, Step }
+import ./common { numbered, report }
 
 const people = 100_000
 const departments = 200
 const weekly_changes = 10_000
 
 type Scenario = takeover | turnover | previewed_turnover | restricted_turnover
-
-fn numbered(stem: Str, count: Size) -> List<Text> { List.filled_by(count, at => "{stem}{at}") }
 
 fn company() -> Hierarchy {
   var org = Hierarchy.new()
@@ -46,15 +45,13 @@ fn Scenario.run(self) {
     for person in numbered("P", people) { org.restrict(person, "apps", :require_members(["vim"])) }
   }
 
-  start = Clock.monotonic()
-  count = if self == :takeover {
-    takeover(org).size
-  } else {
-    turnover(edit org, is_previewed: self == :previewed_turnover)
-    org.children_of("D0").size
-  }
+  report(() => @count_levels(edit org), count => "{count} levels")
+}
 
-  Console.print("{count} levels in {(Clock.monotonic() - start).ms()} ms")
+fn Scenario.count_levels(self, edit org: Hierarchy) -> Int {
+  if self == :takeover { return takeover(org).size }
+  turnover(edit org, is_previewed: self == :previewed_turnover)
+  org.children_of("D0").size
 }
 
 fn main() -> u8 {

@@ -1,4 +1,4 @@
-// What the reorganizations do. test/reorganize_size.py checks what they cost.
+// What the reorganizations do. test/costs.py checks what they cost.
 
 test "a takeover's preview lists everyone, with the new owner's app first" {
   set_time_limit(120s)

@@ -1,11 +1,13 @@
 // Resolves and previews under many rules, or long ones. Name a scenario, as in `rules long_list`.
-// It prints the answer, and then the milliseconds that it took, leaving out building the hierarchy.
+// It prints the answer, and the time that it took, leaving out building the hierarchy.
 
 import limits { Change, Hierarchy, Impact, Restriction, Setting }
+import ./common { numbered, report }
 
 const departments = 200
 
 type Scenario =
+  | long_ban
   | long_list
   | long_list_with_one_banned
   | own_caps
@@ -20,9 +22,7 @@ type Scenario =
   | many_teams
   | teams_with_wishes
 
-fn numbered(stem: Str, count: Size) -> List<Text> { List.filled_by(count, at => "{stem}{at}") }
-
-fn acme(setting: Str, declaration: Setting) -> Hierarchy {
+fn company(setting: Str, declaration: Setting) -> Hierarchy {
   var org = Hierarchy.new()
   org.declare(setting, declaration)
   org.add_level("Acme", under: none)
@@ -38,17 +38,24 @@ fn ban_each(edit org: Hierarchy, members: [Text]) {
   for member in members { org.restrict("Acme", "plugins", :ban_members([member])) }
 }
 
-// Only the work is timed, and not putting its answer into words.
-fn report<T: Owned, E>(work: fn() -> T fails E, describe: fn(T) -> Text) fails E {
-  start = Clock.monotonic()
-  answer = work()
-  taken = Clock.monotonic() - start
-  Console.print("{describe(answer)}\n{taken.ms()}")
+// Bob has saved 100,000 members, and one ban has every other one of them.
+fn half_banned() -> Hierarchy {
+  var org = company("plugins", Setting.list(["mail", "chat"], :nearest))
+  org.add_level("Finance", under: "Acme")
+  org.add_level("Bob", under: "Finance")
+  org.prefer("Bob", "plugins", :list(numbered("m", 100_000)))
+  org.restrict("Acme", "plugins", :ban_members(List.filled_by(50_000, at => "m{2 * at}")))
+  org
+}
+
+fn count_plugins(org: Hierarchy, level: Str) -> Int {
+  :list(kept) = org.resolve(level, "plugins").value else panic("plugins is a list setting")
+  kept.size
 }
 
 fn resolve_long_list(banned: [Text]) {
   saved = numbered("m", 100_000)
-  var org = acme("plugins", Setting.list([], :nearest))
+  var org = company("plugins", Setting.list([], :nearest))
   org.add_level("Bob", under: "Acme")
   org.prefer("Bob", "plugins", :list(saved))
   ban_each(edit org, numbered("bad", 8_000) + banned)
@@ -64,7 +71,7 @@ fn resolve_long_list(banned: [Text]) {
 
 fn preview_own_caps(is_lifted: Bool) {
   people = numbered("P", 100_000)
-  var org = acme("timeout", Setting.number(30, :nearest))
+  var org = company("timeout", Setting.number(30, :nearest))
   add_people(edit org, people.size)
   report(
     () => people.count(person => {
@@ -107,7 +114,7 @@ fn preview_takeover(take org: Hierarchy, banned: Text) {
 }
 
 fn under_separate_bans() -> Hierarchy {
-  var org = acme("plugins", Setting.list(numbered("app", 25), :nearest))
+  var org = company("plugins", Setting.list(numbered("app", 25), :nearest))
   add_people(edit org, 50_000)
   ban_each(edit org, numbered("bad", 1_000))
   org.prefer("P7", "plugins", :list(["vim", "torrent"]))
@@ -115,7 +122,7 @@ fn under_separate_bans() -> Hierarchy {
 }
 
 fn under_separate_requirements() -> Hierarchy {
-  var org = acme("plugins", Setting.list([], :nearest))
+  var org = company("plugins", Setting.list([], :nearest))
   add_people(edit org, 50_000)
   for app in numbered("app", 100) { org.restrict("Acme", "plugins", :require_members([app])) }
   org
@@ -123,7 +130,7 @@ fn under_separate_requirements() -> Hierarchy {
 
 // Each team has five people, and a ban of its own.
 fn teams(count: Size, handed_down: Restriction) -> Hierarchy {
-  var org = acme("plugins", Setting.list(["app0", "app1"], :nearest))
+  var org = company("plugins", Setting.list(["app0", "app1"], :nearest))
   org.restrict("Acme", "plugins", handed_down)
   for team in numbered("T", count) {
     org.add_level(team, under: "Acme")
@@ -142,6 +149,10 @@ fn ban(member: Text) -> Change { :add(:ban_members([member])) }
 
 fn Scenario.run(self) {
   match self {
+    :long_ban => {
+      org = half_banned()
+      report(() => count_plugins(org, "Bob"), count => "{count} members")
+    }
     :long_list => resolve_long_list([])
     :long_list_with_one_banned => resolve_long_list(["m5"])
     :own_caps => preview_own_caps(is_lifted: false)
