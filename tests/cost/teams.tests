@@ -1,20 +1,21 @@
-// A preview doesn't hold a copy of what's handed down for each team that has a rule of its own.
+// Teams with rules of their own share what's handed down to them, so a preview neither holds a copy
+// of it for each team nor combines it again.
 
 import limits { Hierarchy, Restriction, Setting, Step, Value }
 import tasks
+import /bench/common { numbered }
+import ../acme { acme }
 
 const teams = 300
 
 // This is less than a third of a copy for each team.
 const budget = tasks.Limits { memory: 8 << 20 }
 
-fn numbered(stem: Str, count: Size) -> List<Text> { List.filled_by(count, at => "{stem}{at}") }
-
 type Heirloom = pool | blamed_pool | long_ban | many_bans | numbers | choices | clash
 
 // Acme hands down the long restrictions, and each team adds its own. `harmless` affects nobody, and
 // `drastic` affects everybody.
-data Story {
+data Inheritance {
   setting: Setting,
   wish: Value,
   long: List<Restriction>,
@@ -23,15 +24,18 @@ data Story {
   drastic: Restriction,
 }
 
-fn Story.new(heirloom: Heirloom) -> Story {
+fn Inheritance.new(heirloom: Heirloom) -> Inheritance {
   apps = numbered("app", 3_000)
   match heirloom {
-    :pool => Story.of_lists([:only_members(apps)])
-    :blamed_pool => Story.of_lists([:only_members(apps.filter(app => app != "app1"))])
-    :long_ban => Story.of_lists([:ban_members(apps[3..])])
-    :many_bans => Story.of_lists(apps[3..500].map(app => Restriction.ban_members([app])))
-    :clash => Story { ..Story.of_lists([:only_members(apps)]), drastic: :require_members(["vpn"]) }
-    :numbers => Story {
+    :pool => Inheritance.of_lists([:only_members(apps)])
+    :blamed_pool => Inheritance.of_lists([:only_members(apps.filter(app => app != "app1"))])
+    :long_ban => Inheritance.of_lists([:ban_members(apps[3..])])
+    :many_bans => Inheritance.of_lists(apps[3..500].map(app => Restriction.ban_members([app])))
+    :clash => Inheritance {
+      ..Inheritance.of_lists([:only_members(apps)]),
+      drastic: :require_members(["vpn"]),
+    }
+    :numbers => Inheritance {
       setting: Setting.number(0, :up),
       wish: :number(1),
       long: [:only_numbers(List.filled_by(12_000, at => at))],
@@ -39,7 +43,7 @@ fn Story.new(heirloom: Heirloom) -> Story {
       harmless: :at_least(0),
       drastic: :at_least(2),
     }
-    :choices => Story {
+    :choices => Inheritance {
       setting: Setting.choice(apps, "app0", :up),
       wish: :choice("app1"),
       long: [:only_choices(apps[..2_999])],
@@ -50,8 +54,8 @@ fn Story.new(heirloom: Heirloom) -> Story {
   }
 }
 
-fn Story.of_lists(long: [Restriction]) -> Story {
-  Story {
+fn Inheritance.of_lists(long: [Restriction]) -> Inheritance {
+  Inheritance {
     setting: Setting.list(["app0", "app1"], :nearest),
     wish: :list(["app0", "app1", "app2"]),
     long,
@@ -63,7 +67,7 @@ fn Story.of_lists(long: [Restriction]) -> Story {
 
 // Each team has a member, one with a wish of their own, and a lead who repeats the team's rule. A
 // team's people aren't added together.
-fn Story.org(self) -> Hierarchy {
+fn Inheritance.org(self) -> Hierarchy {
   var org = Hierarchy.new()
   org.declare("setting", @setting)
   for top in ["acme", "globex"] { org.add_level(top, under: none) }
@@ -86,9 +90,9 @@ fn Story.org(self) -> Hierarchy {
 
 test "teams with rules of their own cost either preview little memory, listed or not" {
   set_time_limit(120s)
-  story = Story.new(each(Heirloom.all))
-  var org = story.org()
-  (added, affected) = each((story.harmless, 0), (story.drastic, 1 + 4 * teams))
+  inheritance = Inheritance.new(each(Heirloom.all))
+  var org = inheritance.org()
+  (added, affected) = each((inheritance.harmless, 0), (inheritance.drastic, 1 + 4 * teams))
   expect tasks.isolated(limits: budget, () => org.preview("acme", "setting", :add(added)).size)
     == affected
 
@@ -100,8 +104,23 @@ test "teams with rules of their own cost either preview little memory, listed or
 
 test "teams share a long pool or ban, even when people go from each to any other" {
   set_time_limit(120s)
-  org = Story.new(each(Heirloom.pool, Heirloom.long_ban, Heirloom.many_bans)).org()
+  org = Inheritance.new(each(Heirloom.pool, Heirloom.long_ban, Heirloom.many_bans)).org()
   steps = List.filled_by(teams, at => Step.move("member{at}", under: "team {(at + 1) % teams}"))
     + List.filled_by(teams, at => Step.move("wisher{at}", under: "team {at * 7 % teams}"))
   expect tasks.isolated(limits: budget, () => org.preview_reorganization(steps).size) == 0
+}
+
+test "a long rule isn't combined again for each pair of departments that people move between" {
+  var org = acme(default_plugins: ["a", "b"]), steps = List<Step>()
+  departments = numbered("department ", 100)
+  for from in departments {
+    org.add_level(from, under: "Acme")
+    org.restrict(from, "plugins", :only_members(["a", "b"] + numbered("m", 10_000)))
+    for to in departments {
+      org.add_level("{from} to {to}", under: from)
+      steps.push(:move("{from} to {to}", under: to))
+    }
+  }
+
+  expect org.preview_reorganization(steps) == []
 }

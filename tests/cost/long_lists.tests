@@ -1,12 +1,12 @@
-// Long lists, at sizes where work that grows faster than the input goes over a test's limits.
+// Combining and resolving take time and memory in proportion to the lists and the rules, and not to
+// their product. The sizes are such that a product goes over a test's limits.
 
-import limits { Change, Hierarchy, Limits, Restriction, Rule, Setting, Value }
+import limits { Limits, ListPolicy, Restriction, Rule, Setting, Value }
 import tasks
-
-fn names(count: Size) -> List<Text> { List.filled_by(count, at => "item {at}") }
+import /bench/common { numbered }
 
 test "a long forced list is checked against a long pool below it" {
-  items = names(200_000)
+  items = numbered("item ", 200_000)
   rules = [
     Rule { level: "acme", restriction: :force(:list(items)) },
     Rule { level: "sales", restriction: :only_members(items) },
@@ -18,7 +18,7 @@ test "a long forced list is checked against a long pool below it" {
 // A setting, a value, and every form of restriction that can hold a list, each permitting the
 // value.
 fn long_restrictions(kind: Str, size: Size) -> (Setting, Value, List<Restriction>) {
-  items = names(size)
+  items = numbered("item ", size)
   last = items[size - 1]
   match kind {
     "number" =>
@@ -45,12 +45,11 @@ test "no two long restrictions take quadratic time, in either order" {
   expect restrictions[upper].permits(value)
 }
 
-// This is many times what the inputs below take up, and far less than a copy for each rule or
-// person would.
+// This is many times what the inputs below take up, and far less than a copy for each rule would.
 const tight = tasks.Limits { memory: 32 << 20 }
 
 test "members that are required one at a time don't each cost a copy of the pool" {
-  pool = names(10_000)
+  pool = numbered("item ", 10_000)
   required = pool[..300]
   rules = [Rule { level: "acme", restriction: :only_members(pool) }]
     + required.map(member => Rule { level: "sales", restriction: :require_members([member]) })
@@ -62,7 +61,7 @@ test "members that are required one at a time don't each cost a copy of the pool
 }
 
 test "members that are banned one at a time don't each cost a copy of the pool or of the other bans" {
-  pool = names(10_000)
+  pool = numbered("item ", 10_000)
   rules = [
     Rule { level: "acme", restriction: :only_members(pool) },
     Rule { level: "acme", restriction: :ban_members(pool[5_000..]) },
@@ -74,46 +73,48 @@ test "members that are banned one at a time don't each cost a copy of the pool o
   ) == :list([pool[0], pool[2_000]])
 }
 
-// The people are all in sales, and none has a preference or a restriction.
-fn large_org(setting: Setting) -> Hierarchy {
-  var org = Hierarchy.new()
-  org.declare("setting", setting)
-  org.add_level("acme", under: none)
-  org.add_level("sales", under: "acme")
-  for person in names(2_000) { org.add_level(person, under: "sales") }
-  org
+// The kinds of restriction that name members.
+type Form = ban | requirement | pool
+
+// Each is different, and permits the list [a, b].
+fn Form.restriction(self, stem: Str, size: Size) -> Restriction {
+  match self {
+    :ban => :ban_members(numbered(stem, size))
+    :requirement => :require_members(List.filled(size, "a"))
+    :pool => :only_members(["a", "b"] + numbered(stem, size))
+  }
 }
 
-test "a preview doesn't hold a copy of the proposed choices for each person" {
-  zones = names(2_000)
-  org = large_org(Setting.choice(zones, zones[0], :nearest))
-  change = Change.add(:only_choices(zones[1..]))
-  expect tasks.isolated(limits: tight, () => org.preview("sales", "setting", change).size) == 2_001
+fn by_acme(restrictions: [Restriction]) -> List<Rule> {
+  restrictions.map(restriction => Rule { level: "acme", restriction })
 }
 
-test "a preview shares whichever long restriction it blames, before or after the change" {
-  pool = names(2_000)
-  cases: List<(Setting, Restriction, Value)> = [
-    (Setting.number(-1, :up), :only_numbers(List.filled_by(8_000, at => at)), :number(-1)),
-    (Setting.choice(pool, pool[0], :up), :only_choices(pool[1..]), :choice(pool[0])),
-    (Setting.list(["other"], :nearest), :only_members(pool), :list(["other"])),
-    (Setting.list([pool[0]], :nearest), :ban_members(pool), :list([pool[0]])),
+test "a short rule that permits a long list doesn't cost a pass over it" {
+  form = each(Form.all)
+  long = List.filled_by(100_000, at => match form {
+    :pool => if at % 2 == 0 { "a" } else { "b" }
+    :ban | :requirement => if at == 0 { "a" } else { "m{at}" }
+  })
+
+  // The long list is what's wanted, what's left of that, or the default that replaces it.
+  cases: List<(ListPolicy, List<Text>)> = [
+    (:nearest, long),
+    (:nearest, long + ["game"]),
+    (:reset, ["game"]),
   ]
-
-  (setting, long, forbidden) = cases[each(0..cases.size)]
-  var org = large_org(setting)
-  is_clash = each(false, true)
-  if is_clash { org.restrict("sales", "setting", :force(forbidden)) }
-
-  is_lifted = each(false, true)
-  if is_lifted { org.restrict("acme", "setting", long) }
-  change = if is_lifted { Change.lift(long) } else { Change.add(long) }
-  expect tasks.isolated(limits: tight, () => org.preview("acme", "setting", change).size) == 2_002
+  (policy, wanted) = cases[each(0..cases.size)]
+  rules = by_acme(
+    [Restriction.ban_members(["game"])]
+      + numbered("rule ", 4_000).map(stem => form.restriction(stem, 1))
+  )
+  resolution = Limits.combine(Setting.list(long, policy), rules).resolve(:list(wanted))
+  expect resolution.value == :list(long)
+  expect resolution.adjustments.size == wanted.count(member => member == "game")
 }
 
-test "a preview doesn't hold a copy of one explanation for each person" {
-  var org = large_org(Setting.list([], :nearest))
-  for app in names(25) { org.restrict("acme", "setting", :require_members([app])) }
-  change = Change.add(:require_members(["vpn"]))
-  expect tasks.isolated(limits: tight, () => org.preview("acme", "setting", change).size) == 2_002
+test "once it's combined, a long rule doesn't cost a pass over it for each short list" {
+  rules = by_acme([each(Form.all).restriction("m", 100_000)])
+  combined = Limits.combine(Setting.list([], :nearest), rules)
+  wanted = Value.list(["a", "b"])
+  for _ in 0..20_000 { expect combined.resolve(wanted).value == wanted }
 }
