@@ -21,6 +21,7 @@ type Scenario =
   | teams_under_long_ban
   | many_teams
   | teams_with_wishes
+  | teams_with_caps
 
 fn company(setting: Str, declaration: Setting) -> Hierarchy {
   var org = Hierarchy.new()
@@ -141,6 +142,20 @@ fn teams(count: Size, handed_down: Restriction) -> Hierarchy {
   org
 }
 
+// Each team's cap leaves it a long list of numbers of its own, and it has one person with a wish.
+fn capped_teams() -> Hierarchy {
+  var org = company("timeout", Setting.number(30, :nearest))
+  org.restrict("Acme", "timeout", :only_numbers(List.filled_by(50_000, at => at)))
+  for team in numbered("T", 1_000) {
+    org.add_level(team, under: "Acme")
+    org.restrict(team, "timeout", :at_most(49_000))
+    org.add_level("{team} P0", under: team)
+    org.prefer("{team} P0", "timeout", :number(40))
+  }
+
+  org
+}
+
 fn long_pool() -> Restriction { :only_members(numbered("app", 5_000)) }
 
 fn long_ban() -> Restriction { :ban_members(numbered("bad", 50_000)) }
@@ -170,6 +185,10 @@ fn Scenario.run(self) {
       var org = teams(1_000, long_pool())
       for team in numbered("T", 1_000) { org.prefer("{team} P0", "plugins", :list(["app2"])) }
       preview_at_acme(org, ban("miner"))
+    }
+    :teams_with_caps => {
+      org = capped_teams()
+      report(() => org.preview("Acme", "timeout", :add(:at_least(10))), impacts => summary(impacts))
     }
   }
 }

@@ -38,6 +38,7 @@ SCENARIOS = {
         "teams_under_long_ban": ("nobody", None, 100),
         "many_teams": ("nobody", None, 100),
         "teams_with_wishes": ("nobody", 5_000, 100),
+        "teams_with_caps": ("nobody", None, 100),
     },
 }
 BYTES_PER_RSS_UNIT = 1 if sys.platform == "darwin" else 1024

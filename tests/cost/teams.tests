@@ -1,7 +1,7 @@
 // Teams with rules of their own share what's handed down to them, so a preview neither holds a copy
 // of it for each team nor combines it again.
 
-import limits { Hierarchy, Restriction, Setting, Step, Value }
+import limits { Change, Hierarchy, Restriction, Setting, Step, Value }
 import tasks
 import /bench/common { numbered }
 import ../acme { acme }
@@ -99,6 +99,24 @@ test "teams with rules of their own cost either preview little memory, listed or
   org.restrict("globex", "setting", added)
   takeover = Step.move("acme", under: "globex")
   expect tasks.isolated(limits: budget, () => org.preview_reorganization([takeover]).size)
+    == affected
+}
+
+test "a team's own numbers are let go once its last person has been previewed" {
+  var org = Hierarchy.new()
+  org.declare("timeout", Setting.number(30, :nearest))
+  org.add_level("acme", under: none)
+  org.restrict("acme", "timeout", :only_numbers(List.filled_by(12_000, at => at)))
+  for team in numbered("team ", teams) {
+    org.add_level(team, under: "acme")
+    org.restrict(team, "timeout", :at_most(11_000))
+    org.add_level("{team} member", under: team)
+    org.prefer("{team} member", "timeout", :number(40))
+  }
+
+  (floor, affected) = each((10, 0), (50, 1 + 2 * teams))
+  change = Change.add(:at_least(floor))
+  expect tasks.isolated(limits: budget, () => org.preview("acme", "timeout", change).size)
     == affected
 }
 
