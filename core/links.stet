@@ -3,21 +3,25 @@
 
 // A level's place in the order that the levels were added. It's stored, since a Map's own order
 // doesn't survive a removal.
-type Turn = Int
+type Arrival = Int
 
 // The top levels are the children of none.
-pub type Links { parents: Map<Text, Text?>, children: Map<Text?, Map<Text, Turn>>, next_turn: Turn }
+pub type Links {
+  parents: Map<Text, Text?>,
+  children: Map<Text?, Map<Text, Arrival>>,
+  next_arrival: Arrival,
+}
   // The index has each level under its parent, and nowhere else.
   claim every level: Text {
     every parent: Text? {
-      (@children.get(parent) is some(turns) and turns.has(level))
+      (@children.get(parent) is some(arrivals) and arrivals.has(level))
         == (@parents.get(level) is some(stored) and stored == parent)
     }
   }
 
-pub data Link { level: Str, parent: Str?, turn: Turn }
+pub data Link { level: Str, parent: Str?, arrival: Arrival }
 
-pub fn Links.new() -> Links { Links { parents: Map(), children: Map(), next_turn: 0 } }
+pub fn Links.new() -> Links { Links { parents: Map(), children: Map(), next_arrival: 0 } }
 
 pub fn Links.has(self, level: Str) -> Bool { @parents.has(level) }
 
@@ -30,27 +34,27 @@ pub fn Links.levels(self) -> List<Text> {
   @parents.keys()
 }
 
-// Adds a level, or moves one, which keeps its turn.
+// Adds a level, or moves one, which keeps its place in the order.
 pub fn Links.put(edit self, level: Str, parent: Str?) {
   claim @has(level) and @parent(level) == parent
   claim every other: Text { other == level or @agrees_with(old self, other) }
 
-  var turn = @next_turn
-  if @remove(level) is some(kept) { turn = kept } else { @next_turn += 1 }
+  var arrival = @next_arrival
+  if @remove(level) is some(kept) { arrival = kept } else { @next_arrival += 1 }
   @parents[level] = parent
-  @children.get_or_insert(parent, Map())[level] = turn
+  @children.get_or_insert(parent, Map())[level] = arrival
 }
 
-// Returns the level's turn, if it was here.
-pub fn Links.remove(edit self, level: Str) -> ignorable Turn? {
+// Returns the level's place in the order, if it was here.
+pub fn Links.remove(edit self, level: Str) -> ignorable Arrival? {
   claim not @has(level)
   claim every other: Text { other == level or @agrees_with(old self, other) }
 
   parent = try @parents.swap_remove(level)
   edit siblings = @children[parent]
-  turn = siblings.swap_remove(level)
+  arrival = siblings.swap_remove(level)
   if siblings.is_empty() { @children.swap_remove(parent) }
-  turn
+  arrival
 }
 
 pub fn Links.put_all(edit self, others: Links) {
@@ -81,9 +85,9 @@ pub fn Links.children_of(self, parent: Str?) -> List<Text> {
     result.has(level) == (@has(level) and @parent(level) == parent)
   }
 
-  turns = @children.get(parent) else return []
-  var levels = turns.keys()
-  levels.sort_by(level => turns[level])
+  arrivals = @children.get(parent) else return []
+  var levels = arrivals.keys()
+  levels.sort_by(level => arrivals[level])
   levels
 }
 
@@ -106,7 +110,7 @@ pub fn Links.branches(self, tops: Set<Text>) -> List<Link> {
 
     level: Str = @parents.key_at(@parents.position(top) else never)
     parent = @parent(level)
-    found.push(Link { level, parent, turn: @children[parent][level] })
+    found.push(Link { level, parent, arrival: @children[parent][level] })
   }
 
   var at = 0
@@ -119,23 +123,23 @@ pub fn Links.branches(self, tops: Set<Text>) -> List<Link> {
     }
 
     parent = found[at].level
-    if @children.get(parent) is some(turns) {
+    if @children.get(parent) is some(arrivals) {
       spec earlier = found
-      for level, turn in turns {
+      for level, arrival in arrivals {
         invariant earlier.is_prefix_of(found) and are_distinct(found)
         invariant every link in found { @has(link.level) and link.parent == @parent(link.level) }
         invariant every who: Text {
-          lists(found, who) == (lists(earlier, who) or (turns.has(who) and not _rest.has(who)))
+          lists(found, who) == (lists(earlier, who) or (arrivals.has(who) and not _rest.has(who)))
         }
 
-        if not tops.has(level) { found.push(Link { level, parent, turn }) }
+        if not tops.has(level) { found.push(Link { level, parent, arrival }) }
       }
     }
 
     at += 1
   }
 
-  found.sort_by_int(link => link.turn)
+  found.sort_by_int(link => link.arrival)
   found
 }
 

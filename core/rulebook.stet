@@ -46,19 +46,19 @@ spec fn including(own: [Restriction], added: Restriction) -> [Restriction] {
   if own.has(added) { own } else { own + [added] }
 }
 
-pub type Rulebook { by_level: Map<Text, Page>, next_turn: Int }
+pub type Rulebook { by_level: Map<Text, Page>, change_count: Int }
 
-// One level's restrictions. Its turn says when it first had one, which the Map's own order doesn't
-// once a level has been forgotten.
-type Page { turn: Int, restrictions: List<Restriction> }
+// One level's restrictions, and the number of the change that gave it its first. The Map's own
+// order doesn't say which came first once a level has been forgotten.
+type Page { first_change: Int, restrictions: List<Restriction> }
 
-pub fn Rulebook.new() -> Rulebook { Rulebook { by_level: Map(), next_turn: 0 } }
+pub fn Rulebook.new() -> Rulebook { Rulebook { by_level: Map(), change_count: 0 } }
 
 // Every level that has restricted the setting, in the order that they first did, even if it has
 // since lifted its restrictions.
 pub fn Rulebook.levels(self) -> List<Text> {
   var levels = @by_level.keys()
-  levels.sort_by(level => @by_level[level].turn)
+  levels.sort_by(level => @by_level[level].first_change)
   levels
 }
 
@@ -131,8 +131,9 @@ pub fn Rulebook.apply(edit self, kind: Kind, level: Str, change: Change) fails P
   }
 
   own = @changed(kind, level, change)
-  @by_level.get_or_insert(level, Page { turn: @next_turn, restrictions: [] }).restrictions = own
-  @next_turn += 1
+  blank = Page { first_change: @change_count, restrictions: [] }
+  @by_level.get_or_insert(level, blank).restrictions = own
+  @change_count += 1
 
   prove if change.added() is some(restriction) { @has(Rule { level, restriction }) }
 }
