@@ -1,7 +1,7 @@
 // Levels, settings, restrictions and preferences. No effective value is ever stored, so none can be
 // out of date.
 
-part preview, reorganization, scene, survey, proofs/hierarchy
+part preview, reorganization, scene, shelf, survey, proofs/hierarchy
 
 import ./chart { Chart, loses_only_the_removed }
 import ./clash { Clash, are_contradictory }

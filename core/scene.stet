@@ -1,4 +1,4 @@
-// One side of a preview: a setting, with the levels and the rules as they are or as they would be.
+// Finds where each level stands on one side of a preview. survey.stet shows how that's used.
 
 part of hierarchy
 
@@ -9,23 +9,16 @@ type Standing {
   wisher: Str?,  // The first level found to have saved what this one wants, if any did.
 }
 
+// A setting, with the levels and the rules as they are or as they would be.
 type Scene {
   entry: read Entry,
   draft: read Draft,
   edition: read Edition,
   parents: Map<Str, Standing> = Map(),
   wishers: Map<read Value, Str> = Map(),
-  bookings: Map<Str?, Int> = Map(),  // How many more times each source's rules will be needed.
-  kept: Map<Str?, Stages> = Map(),   // Only for the sources that still have bookings.
-  outcomes: Map<Standing, Frozen<Outcome>> = Map(),
 }
   claim every level, standing in @parents { @fits(standing, level) }
   claim every wish, level in @wishers { @entry.wish(level) == wish }
-  claim every source, _ in @bookings { @has(source) }
-  // What's shared is what combining that level's rules afresh would give.
-  claim every source, stages in @kept { stages.are_of(@entry.setting, @rules_of(source)) }
-  // Nobody is handed an Outcome but the one that resolving their value afresh would give.
-  claim every standing, outcome in @outcomes { @outcome_at(standing) == outcome.value }
   claim every method { @is_like(old self) }
 
 fn Scene.standing(edit self, take level: Str) -> Standing {
@@ -34,6 +27,14 @@ fn Scene.standing(edit self, take level: Str) -> Standing {
 
   inherited = @inherited_by(level)
   @with_own(inherited, level)
+}
+
+// The closest level above this one that has restrictions.
+fn Scene.source_above(edit self, take level: Str) -> Str? {
+  proved require @has(level)
+  claim @has(result) and @rules_of(level) == @rules_of(result) + @edition.along([level])
+
+  @inherited_by(level).source
 }
 
 // The standing of a level's parent. Each parent's is remembered, so that those under it don't each
@@ -94,105 +95,6 @@ fn Scene.sources(self, source: Str?) -> List<Text> {
   level = source else return []
   proof only_sources_matter(@edition, @draft.chart.path(level))
   @draft.chain(level).filter(above => not @edition.imposed_by(above).is_empty())
-}
-
-// Says that `outcome` will be asked about this source. Its rules are combined once, starting from
-// those of the source above it, so its first booking books that one too.
-fn Scene.book(edit self, take source: Str?) {
-  proved require @has(source)
-
-  var current = source
-  loop {
-    invariant @is_like(old self) and @has(current)
-
-    is_first = not @bookings.has(current)
-    @bookings.increment(current)
-    level = current else return
-    if not is_first { return }
-    current = @inherited_by(level).source
-  }
-}
-
-// Returns whether the source has any bookings left.
-fn Scene.use_booking(edit self, source: Str?) -> Bool {
-  edit left = @bookings.get(source) else panic("a source is booked before it's used")
-  left -= 1
-  left > 0
-}
-
-// Numbers the booked sources so that each is followed by all of those under it. Taking them in
-// that order finishes with one branch's rules before it starts on the next.
-fn Scene.turns(edit self) -> Map<Str?, Int> {
-  var heirs = Map<Str?, List<Str?>>()
-  for source in @bookings.keys() {
-    if source is some(level) {
-      heirs.get_or_insert(@inherited_by(level).source, []).push(level)
-    }
-  }
-
-  var turns = Map<Str?, Int>(), waiting: List<Str?> = [none]
-  while waiting.pop() is some(source) {
-    turns[source] = turns.size
-    waiting.append(heirs.swap_remove(source) else [])
-  }
-
-  turns
-}
-
-// Uses one of the source's bookings, which `combine` does itself.
-fn Scene.outcome(edit self, take standing: Standing) -> Frozen<Outcome> {
-  proved require @has(standing.source)
-  claim @outcome_at(standing) == result.value
-
-  source = standing.source
-  wanted = @entry.wish_of(standing.wisher)
-  outcome = @outcomes.get(standing) else {
-    stages = @kept.get(source) else return share(@combine(source), wanted)
-    share(stages, wanted)
-  }
-
-  if not @use_booking(source) { @kept.swap_remove(source) }
-  outcome
-}
-
-// Starts from the closest source that has been kept, and so shares all that it hands down.
-fn Scene.combine(edit self, take source: Str?) -> Stages {
-  proved require @has(source)
-  claim result.are_of(@entry.setting, @rules_of(source))
-
-  var climbed = List<Str>(), highest = source
-  while not @kept.has(highest) and highest is some(level) {
-    invariant @is_like(old self) and @has(highest)
-    invariant (climbed.first() else highest) == source
-    invariant every at, step in climbed {
-      @rules_of(step) == @rules_of(climbed.get(at + 1) else highest) + @edition.along([step])
-    }
-
-    climbed.push(level)
-    highest = @inherited_by(level).source
-  }
-
-  var stages = @kept.swap_remove(highest) else Stages.new(@entry.setting)
-  if @use_booking(highest) { @kept[highest] = stages }
-  for at, level in reverse climbed {
-    invariant @is_like(old self)
-    invariant stages.are_of(@entry.setting, @rules_of(climbed.get(at) else highest))
-
-    stages = stages.with_all(@edition.own_rules(level))
-    if @use_booking(level) { @kept[level] = stages }
-  }
-
-  stages
-}
-
-fn share(stages: Stages, wanted: Value) -> Frozen<Outcome> {
-  claim if stages.are_of(stages.setting, stages.rules) {
-    outcome_of(stages.setting, stages.rules, wanted) == result.value
-  }
-
-  Frozen.of(outcome_from(stages, wanted)) catch _ {
-    panic("a saved value is of its setting's kind")
-  }
 }
 
 // The claims are written in these terms. A level of none is what's above the top levels.
