@@ -2,8 +2,8 @@
 
 part of tree
 
-// A tree as it would be after some steps. It holds only what differs, so it costs no pass over
-// everybody.
+// A tree as it is, or as it would be after some steps. It holds only what differs, so it costs no
+// pass over everybody.
 pub type Draft {
   pub readonly tree: read Tree,
   moved: Links,
@@ -96,28 +96,12 @@ fn Draft.children_of(self, parent: Str) -> List<Text> {
   stayed + @moved.children_of(parent)
 }
 
-// The levels from the top down to this one, which is the last.
 pub fn Draft.chain(self, level: Str) -> List<Text> {
   proved require @chart.has(level)
   claim terminates
   claim result == @chart.path(level)
-  claim every other: Text { result.has(other) == @chart.is_within(level, other) }
 
-  var chain = List<Text>(), current = level
-  loop {
-    decreases @chart.rank(current) + 1
-    invariant @chart.has(current)
-    invariant @chart.path(level) == @chart.path(current) + chain.reversed()
-    invariant every other: Text {
-      @chart.is_within(level, other) == (chain.has(other) or @chart.is_within(current, other))
-    }
-
-    chain.push(current)
-    current = @parent(current) else break
-  }
-
-  chain.reverse()
-  chain
+  chain_to(level, @chart, lower => @parent(lower))
 }
 
 fn Draft.objection(self, step: Step) -> Reason? {
@@ -166,7 +150,7 @@ fn Draft.take_step(edit self, step: Step) {
 }
 
 proof fn others_stay(draft: Draft, level: Str) {
-  decreases draft.tree.order(level) + 1
+  decreases draft.tree.chart.rank(level) + 1
   claim if draft.chart.has(level)
       and not (any top: Text { draft.moved.has(top) and draft.tree.is_within(level, top) }) {
     draft.chart.path(level) == draft.tree.path(level)

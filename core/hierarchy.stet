@@ -506,7 +506,7 @@ pub spec fn Hierarchy.saved(self, level: Str, setting: Str) -> Value? {
 
 // A level's own preference, or else what its parent wants, or at the top, the default.
 pub spec fn Hierarchy.wanted_by(self, level: Str, setting: Str) -> Value? {
-  decreases @tree.order(level) + 1
+  decreases @tree.chart.rank(level) + 1
 
   if @saved(level, setting) is some(own) { return own }
   above = @parent(level) else return @declared(setting)?.default
@@ -548,7 +548,7 @@ pub proof fn never_widens(org: Hierarchy, lower: Text, upper: Text, setting: Tex
 }
 
 pub proof fn no_clash_is_missed(org: Hierarchy, level: Text, setting: Text) {
-  decreases org.tree.order(level) + 1
+  decreases org.tree.chart.rank(level) + 1
 
   // Whoever has no legal value is at or under a level that `clashes` reports.
   claim if org.has_no_value(level, setting) {

@@ -95,7 +95,7 @@ pub spec fn Rulebook.is_after(self, earlier: Rulebook, level: Str, change: Chang
 
 // The rules that a level is handed by its parent, and then its own.
 pub spec fn Rulebook.rules_for(self, tree: Tree, level: Str) -> [Rule] {
-  decreases tree.order(level) + 1
+  decreases tree.chart.rank(level) + 1
 
   above = tree.parent(level) else return @own_rules(level)
   @rules_for(tree, above) + @own_rules(level)

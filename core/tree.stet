@@ -43,24 +43,35 @@ pub fn Tree.parent(self, level: Str) -> Str? { @links.parent(level) }
 // The levels directly under this one, or the top levels, in the order that they were added.
 pub fn Tree.children_of(self, parent: Str?) -> List<Text> { @links.children_of(parent) }
 
-// The levels from the top down to this one, which is the last.
 pub fn Tree.chain(self, level: Str) -> List<Text> {
   claim terminates
   claim result == @path(level)
-  claim every other: Text { result.has(other) == @is_within(level, other) }
+
+  chain_to(level, @chart, lower => @parent(lower))
+}
+
+// The levels from the top down to this one, which is the last, in a tree or in a draft of one.
+fn chain_to(level: Str, chart: ProofOnly<Chart>, parent_of: pure fn(Str) -> Str?) -> List<Text> {
+  proved require every who: Text {
+    if who == level or chart.has(who) { parent_of(who) == chart.parent(who) }
+  }
+
+  claim terminates
+  claim result == chart.path(level)
+  claim every other: Text { result.has(other) == chart.is_within(level, other) }
   claim result.size > 0 and result[result.size - 1] == level
 
   var upward = List<Text>(), current = level
   loop {
-    decreases @order(current) + 1
-    invariant @path(level) == @path(current) + upward.reversed()
-    invariant (upward.first() else current) == level
+    decreases chart.rank(current) + 1
+    invariant current == level or chart.has(current)
+    invariant chart.path(level) == chart.path(current) + upward.reversed()
     invariant every other: Text {
-      @is_within(level, other) == (upward.has(other) or @is_within(current, other))
+      chart.is_within(level, other) == (upward.has(other) or chart.is_within(current, other))
     }
 
     upward.push(current)
-    current = @parent(current) else break
+    current = parent_of(current) else break
   }
 
   upward.reverse()
@@ -94,23 +105,20 @@ pub spec fn Tree.is_within(self, level: Str, top: Str) -> Bool { @chart.is_withi
 // The levels from the top down to this one.
 pub spec fn Tree.path(self, level: Str) -> [Text] { @chart.path(level) }
 
-// It's greater than the parent's, so that a definition or a proof can walk upward.
-pub spec fn Tree.order(self, level: Str) -> Int { @chart.rank(level) }
-
 proof fn walk_finds_branches(tree: Tree, tops: Set<Text>, found: [Link], level: Str) {
   require every who: Text {
     lists(found, who)
       == (tops.has(who) or (tree.parent(who) is some(above) and lists(found, above)))
   }
 
-  decreases tree.order(level) + 1
+  decreases tree.chart.rank(level) + 1
   claim lists(found, level) == any top in tops { tree.is_within(level, top) }
 
   if tree.parent(level) is some(above) { walk_finds_branches(tree, tops, found, above) }
 }
 
 pub proof fn shares_ancestors(tree: Tree, lower: Str, upper: Str) {
-  decreases tree.order(lower) + 1
+  decreases tree.chart.rank(lower) + 1
   claim if tree.is_within(lower, upper) and tree.has(lower) {
     tree.has(upper) and every top: Text {
       if tree.is_within(upper, top) { tree.is_within(lower, top) }
@@ -121,8 +129,8 @@ pub proof fn shares_ancestors(tree: Tree, lower: Str, upper: Str) {
 }
 
 pub proof fn ancestors_come_first(tree: Tree, lower: Str, upper: Str) {
-  decreases tree.order(lower) + 1
-  claim if tree.is_within(lower, upper) { tree.order(upper) <= tree.order(lower) }
+  decreases tree.chart.rank(lower) + 1
+  claim if tree.is_within(lower, upper) { tree.chart.rank(upper) <= tree.chart.rank(lower) }
 
   if tree.parent(lower) is some(above) { ancestors_come_first(tree, above, upper) }
 }

@@ -4,14 +4,14 @@ part of hierarchy
 
 proof fn closest_is_inherited(org: Hierarchy, level: Str, setting: Str) {
   require org.entries.has(setting)
-  decreases org.tree.order(level) + 1
+  decreases org.tree.chart.rank(level) + 1
   claim org.wanted_by(level, setting) == org.entries[setting].last_saved(org.tree.path(level))
 
   if org.parent(level) is some(above) { closest_is_inherited(org, above, setting) }
 }
 
 proof fn rules_follow_path(tree: Tree, rulebook: Rulebook, level: Str) {
-  decreases tree.order(level) + 1
+  decreases tree.chart.rank(level) + 1
   claim rulebook.along(tree.path(level)) == rulebook.rules_for(tree, level)
 
   if tree.parent(level) is some(above) { rules_follow_path(tree, rulebook, above) }
@@ -19,7 +19,7 @@ proof fn rules_follow_path(tree: Tree, rulebook: Rulebook, level: Str) {
 
 // An edition gives a level the same rules as a rulebook that agrees with it from there up.
 proof fn edition_follows_path(tree: Tree, rulebook: Rulebook, edition: Edition, level: Str) {
-  decreases tree.order(level) + 1
+  decreases tree.chart.rank(level) + 1
   claim if (every top: Text {
     if tree.is_within(level, top) { edition.imposed_by(top) == rulebook.imposed_by(top) }
   }) {
@@ -30,7 +30,7 @@ proof fn edition_follows_path(tree: Tree, rulebook: Rulebook, edition: Edition, 
 }
 
 proof fn rules_are_inherited(tree: Tree, rulebook: Rulebook, level: Str) {
-  decreases tree.order(level) + 1
+  decreases tree.chart.rank(level) + 1
   claim every rule: Rule {
     rulebook.rules_for(tree, level).has(rule)
       == (rulebook.has(rule) and tree.is_within(level, rule.level))
@@ -96,7 +96,7 @@ proof fn other_branches_keep_their_rules(
   level: Str,
 ) {
   require every other: Text { other == top or a.imposed_by(other) == b.imposed_by(other) }
-  decreases tree.order(level) + 1
+  decreases tree.chart.rank(level) + 1
   claim tree.is_within(level, top) or a.rules_for(tree, level) == b.rules_for(tree, level)
   claim a.imposed_by(top) != b.imposed_by(top)
     or a.rules_for(tree, level) == b.rules_for(tree, level)
@@ -107,7 +107,7 @@ proof fn other_branches_keep_their_rules(
 proof fn rules_leave_wishes_alone(a: Hierarchy, b: Hierarchy, level: Str, setting: Str) {
   require identical(a.tree, b.tree), identical(a.declared(setting), b.declared(setting))
   require every who: Text { a.saved(who, setting) == b.saved(who, setting) }
-  decreases a.tree.order(level) + 1
+  decreases a.tree.chart.rank(level) + 1
   claim a.wanted_by(level, setting) == b.wanted_by(level, setting)
 
   if a.parent(level) is some(above) { rules_leave_wishes_alone(a, b, above, setting) }
@@ -194,7 +194,7 @@ proof fn only_sources_matter(rulebook: Edition, chain: [Text]) {
 
 proof fn parents_decide_path(a: Tree, b: Tree, level: Str) {
   require every who: Text { a.parent(who) == b.parent(who) }
-  decreases a.order(level) + 1
+  decreases a.chart.rank(level) + 1
   claim a.path(level) == b.path(level)
 
   if a.parent(level) is some(above) { parents_decide_path(a, b, above) }
