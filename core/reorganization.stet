@@ -132,7 +132,8 @@ pub fn Hierarchy.preview_reorganization(self, steps: [Step]) -> List<SettingImpa
 // What a level would get if the levels were arranged as in this chart, and nothing else were
 // different.
 spec fn Hierarchy.outcome_in(self, chart: Chart, level: Str, setting: Str) -> Outcome? {
-  (try @entries.get(setting)).outcome_along(chart.path(level))
+  entry = try @entries.get(setting)
+  entry.outcome_under(entry.rulebook.unchanged(), chart.path(level))
 }
 
 spec fn Hierarchy.is_affected_by(self, chart: Chart, level: Str, setting: Str) -> Bool {
@@ -173,10 +174,6 @@ spec fn Hierarchy.has_outcomes_foreseen_by(self, earlier: Hierarchy) -> Bool {
       }
     }
   }
-}
-
-spec fn Entry.outcome_along(self, chain: [Text]) -> Outcome? {
-  outcome_of(@setting, @rulebook.along(chain), @last_saved(chain))
 }
 
 spec fn Entry.agrees_with(self, other: Entry, level: Str) -> Bool {

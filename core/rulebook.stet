@@ -97,23 +97,20 @@ pub spec fn Rulebook.is_after(self, earlier: Rulebook, level: Str, change: Chang
 pub spec fn Rulebook.rules_for(self, tree: Tree, level: Str) -> [Rule] {
   decreases tree.chart.rank(level) + 1
 
-  above = tree.parent(level) else return @own_rules(level)
-  @rules_for(tree, above) + @own_rules(level)
-}
-
-pub spec fn Rulebook.own_rules(self, level: Str) -> [Rule] {
-  @imposed_by(level).map(restriction => Rule { level, restriction })
-}
-
-pub spec fn Rulebook.along(self, chain: [Text]) -> [Rule] {
-  chain.flat_map(level => @own_rules(level))
+  own = @unchanged().along([level])
+  above = tree.parent(level) else return own
+  @rules_for(tree, above) + own
 }
 
 pub fn Rulebook.rules_along(self, chain: [Text]) -> List<Rule> {
-  claim result == @along(chain)
+  claim result == @unchanged().along(chain)
   claim every rule: Rule { result.has(rule) == (chain.has(rule.level) and @has(rule)) }
 
-  chain.flat_map(level => @imposed_by(level).map(restriction => Rule { level, restriction }))
+  chain.flat_map(level => as_rules(level, @imposed_by(level)))
+}
+
+fn as_rules(level: Str, restrictions: [Restriction]) -> List<Rule> {
+  restrictions.map(restriction => Rule { level, restriction })
 }
 
 pub fn Rulebook.apply(edit self, kind: Kind, level: Str, change: Change) fails Problem {
@@ -189,6 +186,7 @@ pub fn Edition.imposed_by(self, level: Str) -> [Restriction] {
   if @changed_level == level { @restrictions } else { @rulebook.imposed_by(level) }
 }
 
+// The rules that these levels impose, in order.
 pub spec fn Edition.along(self, chain: [Text]) -> [Rule] {
   chain.flat_map(level => @imposed_by(level).map(restriction => Rule { level, restriction }))
 }
@@ -196,5 +194,5 @@ pub spec fn Edition.along(self, chain: [Text]) -> [Rule] {
 pub fn Edition.own_rules(self, level: Str) -> List<Rule> {
   claim result == @along([level])
 
-  @imposed_by(level).map(restriction => Rule { level, restriction })
+  as_rules(level, @imposed_by(level))
 }

@@ -31,7 +31,7 @@ fn Entry.survey(self, links: [Link], draft: Draft, edition: Edition) -> List<Shi
   claim every at, link in links {
     is_shift(
       result[at],
-      @outcome_along(draft.tree.path(link.level)),
+      @outcome_under(@rulebook.unchanged(), draft.tree.path(link.level)),
       @outcome_under(edition, draft.chart.path(link.level)),
     )
   }

@@ -11,10 +11,9 @@ proof fn closest_is_inherited(org: Hierarchy, level: Str, setting: Str) {
 }
 
 proof fn rules_follow_path(tree: Tree, rulebook: Rulebook, level: Str) {
-  decreases tree.chart.rank(level) + 1
-  claim rulebook.along(tree.path(level)) == rulebook.rules_for(tree, level)
+  claim rulebook.unchanged().along(tree.path(level)) == rulebook.rules_for(tree, level)
 
-  if tree.parent(level) is some(above) { rules_follow_path(tree, rulebook, above) }
+  edition_follows_path(tree, rulebook, rulebook.unchanged(), level)
 }
 
 // An edition gives a level the same rules as a rulebook that agrees with it from there up.
@@ -151,7 +150,7 @@ proof fn path_decides(a: Entry, b: Entry, chart: Chart, level: Str) {
 
   spec path = chart.path(level)
 
-  claim a.rulebook.along(path) == b.rulebook.along(path)
+  claim a.rulebook.unchanged().along(path) == b.rulebook.unchanged().along(path)
     and a.last_saved(path) == b.last_saved(path)
 
   if chart.parent(level) is some(above) { path_decides(a, b, chart, above) }
