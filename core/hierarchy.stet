@@ -1,7 +1,8 @@
 // Levels, settings, restrictions and preferences. No effective value is ever stored, so none can be
-// out of date.
+// out of date. This file has the everyday calls. Their claims are written in the terms of
+// terms.stet, and the other parts each say what they're for.
 
-part preview, reorganization, scene, shelf, survey, proofs/hierarchy
+part clash_reports, laws, preview, reorganization, scene, shelf, survey, terms, proofs/hierarchy
 
 import ./chart { Chart, loses_only_the_removed }
 import ./clash { Clash, are_contradictory }
@@ -47,13 +48,6 @@ pub type Hierarchy { tree: Tree, entries: Map<Text, Entry> }
 // All that's stored about one setting.
 type Entry { setting: Setting, rulebook: Rulebook, preferences: Map<Text, Value> }
   claim every _, value in @preferences { @setting.kind.has(value) }
-
-// A clash, and the highest level that it leaves with no value. Those under it have none either.
-pub data ClashReport { setting: Text, level: Text, clash: Clash }
-
-ClashReport is Shown {
-  fn text(self) -> Text { "{@setting} at {@level}: {@clash}" }
-}
 
 pub fn Hierarchy.new() -> Hierarchy {
   claim every name: Text { not result.has_level(name) and result.declared(name) is none }
@@ -315,84 +309,6 @@ pub fn Hierarchy.resolve(self, level: Str, setting: Str) -> Resolution fails Pro
   @limits(level, setting).resolve(wanted)
 }
 
-// Reports each place where a setting runs out of legal values.
-pub fn Hierarchy.clashes(self) -> List<ClashReport> {
-  claim every report in result { @is_fair(report.level, report.setting, report.clash) }
-
-  // It blames the same rules as `resolve` does.
-  claim every report in result { @clashes_with(report.level, report.setting, report.clash) }
-
-  // Each such place is reported once, and nothing else is.
-  claim every report in result { @runs_out_at(report.level, report.setting) }
-  claim has_no_repeats(result)
-  claim every level: Text {
-    every setting: Text {
-      if @runs_out_at(level, setting) { is_reported(result, level, setting) }
-    }
-  }
-
-  var reports = List<ClashReport>()
-  for setting, entry in @entries {
-    invariant has_no_repeats(reports)
-    invariant every report in reports { not _rest.has(report.setting) }
-    invariant every who: Text {
-      every what: Text {
-        if @runs_out_at(who, what) and not _rest.has(what) { is_reported(reports, who, what) }
-      }
-    }
-
-    spec earlier = reports
-    levels = entry.rulebook.levels()
-    for at, level in levels {
-      invariant has_no_repeats(reports)
-      invariant earlier.is_prefix_of(reports)
-      invariant every report in reports {
-        earlier.has(report) or (report.setting == setting and levels[..at].has(report.level))
-      }
-
-      invariant every who in levels[..at] {
-        if @runs_out_at(who, setting) { is_reported(reports, who, setting) }
-      }
-
-      if @clash_starting_at(level, setting) is some(clash) {
-        // Stating this first keeps the proof quick.
-        prove not levels[..at].has(level) and not is_reported(reports, level, setting)
-        reports.push(ClashReport { setting, level, clash })
-      }
-    }
-
-    prove every who: Text {
-      if @runs_out_at(who, setting) { levels.has(who) }
-    } by {
-      runs_out_by_own_rule(self, who, setting)
-    }
-  }
-
-  reports
-}
-
-fn Hierarchy.clash_starting_at(self, level: Str, setting: Str) -> Clash? {
-  proved require @entries.has(setting)
-  claim (result is not none) == @runs_out_at(level, setting)
-  claim if result is some(clash) { @is_fair(level, setting, clash) }
-  claim if result is some(clash) { @clashes_with(level, setting, clash) }
-
-  entry = @entries[setting]
-  rules = entry.rulebook.rules_along(@tree.chain(level))
-  proof rules_follow_path(@tree, entry.rulebook, level)
-  proof rules_decide_legality(self, level, setting)
-  _ = Limits.of_checked(entry.setting, rules) catch clash {
-    proof closest_is_inherited(self, level, setting)
-    proof highest_clash_spares_heirs(self, level, setting, clash)
-
-    // A clash that doesn't involve this level is reported higher up.
-    if clash.levels().has(level) { return clash }
-    proof clash_is_inherited(self, level, setting, clash)
-  }
-
-  none
-}
-
 fn Entry.wanted_along(self, chain: [Text]) -> read Value {
   claim result == @last_saved(chain)
 
@@ -403,167 +319,4 @@ fn Entry.wanted_along(self, chain: [Text]) -> read Value {
 fn Hierarchy.entry(self, level: Str, setting: Str) -> edit Entry fails Problem {
   @tree.check(level)
   @entries.get(setting) else fail :unknown_setting(setting)
-}
-
-// The claims are written in these terms.
-
-pub spec fn Hierarchy.knows(self, level: Str, setting: Str) -> Bool {
-  @tree.has(level) and @entries.has(setting)
-}
-
-pub spec fn Hierarchy.has_level(self, level: Str) -> Bool { @tree.has(level) }
-
-pub spec fn Hierarchy.parent(self, level: Str) -> Str? { @tree.parent(level) }
-
-pub spec fn Hierarchy.chart(self) -> Chart { @tree.chart }
-
-pub spec fn Hierarchy.declared(self, setting: Str) -> Setting? { @entries.get(setting)?.setting }
-
-pub spec fn Hierarchy.is_within(self, level: Str, top: Str) -> Bool { @tree.is_within(level, top) }
-
-pub spec fn Hierarchy.imposes(self, setting: Str, rule: Rule) -> Bool {
-  @entries.get(setting) is some(entry) and entry.rulebook.has(rule)
-}
-
-pub spec fn Hierarchy.binds(self, level: Str, setting: Str, rule: Rule) -> Bool {
-  @imposes(setting, rule) and @is_within(level, rule.level)
-}
-
-pub spec fn Hierarchy.is_legal(self, level: Str, setting: Str, value: Value) -> Bool {
-  @knows(level, setting) and @entries[setting].setting.kind.has(value) and every rule: Rule {
-    if @binds(level, setting, rule) { rule.restriction.has(value) }
-  }
-}
-
-pub spec fn Hierarchy.is_banned(self, level: Str, setting: Str, member: Text) -> Bool {
-  any rule: Rule {
-    @binds(level, setting, rule) and rule.restriction.bans(member)
-  }
-}
-
-pub spec fn Hierarchy.has_no_value(self, level: Str, setting: Str) -> Bool {
-  @knows(level, setting) and every value: Value { not @is_legal(level, setting, value) }
-}
-
-// Whether the level has no legal value, though its parent has one.
-pub spec fn Hierarchy.runs_out_at(self, level: Str, setting: Str) -> Bool {
-  @has_no_value(level, setting)
-    and not (@parent(level) is some(above) and @has_no_value(above, setting))
-}
-
-pub spec fn is_reported(reports: [ClashReport], level: Str, setting: Str) -> Bool {
-  any report in reports { report.level == level and report.setting == setting }
-}
-
-spec fn has_no_repeats(reports: [ClashReport]) -> Bool {
-  every at, report in reports { not is_reported(reports[..at], report.level, report.setting) }
-}
-
-pub spec fn Hierarchy.is_fair(self, level: Str, setting: Str, clash: Clash) -> Bool {
-  @entries.get(setting) is some(entry)
-    and clash.is_fair_to(entry.setting.kind, clash.rules)
-    and every rule in clash.rules { @binds(level, setting, rule) }
-}
-
-// Whether this is the clash that `resolve` fails with.
-pub spec fn Hierarchy.clashes_with(self, level: Str, setting: Str, clash: Clash) -> Bool {
-  @outcome(level, setting) == :clash(Frozen.of(clash))
-}
-
-pub spec fn Hierarchy.is_highest(self, level: Str, setting: Str, clash: Clash) -> Bool {
-  @entries.get(setting) is some(entry)
-    and clash.is_highest_in(entry.setting.kind, entry.rulebook.rules_for(@tree, level))
-}
-
-pub spec fn Hierarchy.accepts(self, level: Str, setting: Str, change: Change) -> Bool {
-  @tree.has(level)
-    and @entries.get(setting) is some(entry)
-    and entry.rulebook.accepts(entry.setting.kind, level, change)
-}
-
-// Whether this one change has been made, and all of the other restrictions are as they were.
-pub spec fn Hierarchy.is_after(
-  self,
-  earlier: Hierarchy,
-  level: Str,
-  setting: Str,
-  change: Change,
-) -> Bool {
-  @knows(level, setting)
-    and earlier.knows(level, setting)
-    and @entries[setting].rulebook.is_after(earlier.entries[setting].rulebook, level, change)
-    and (every rule: Rule {
-      @imposes(setting, rule) == change.leaves(level, rule, earlier.imposes(setting, rule))
-    })
-    and every other: Text {
-      other == setting or identical(@entries.get(other), earlier.entries.get(other))
-    }
-}
-
-pub spec fn Hierarchy.saved(self, level: Str, setting: Str) -> Value? {
-  @entries.get(setting)?.preferences.get(level)
-}
-
-// A level's own preference, or else what its parent wants, or at the top, the default.
-pub spec fn Hierarchy.wanted_by(self, level: Str, setting: Str) -> Value? {
-  decreases @tree.chart.rank(level) + 1
-
-  if @saved(level, setting) is some(own) { return own }
-  above = @parent(level) else return @declared(setting)?.default
-  @wanted_by(above, setting)
-}
-
-spec fn Entry.has_nothing_of(self, level: Str) -> Bool {
-  @rulebook.imposed_by(level).is_empty() and not @preferences.has(level)
-}
-
-spec fn Entry.last_saved(self, chain: [Text]) -> Value {
-  last = chain.last() else return @setting.default
-  @preferences.get(last) else @last_saved(chain[..chain.size - 1])
-}
-
-// Whether this one preference is now the given value, and all of the others are as they were.
-spec fn Hierarchy.saved_only(
-  self,
-  earlier: Hierarchy,
-  level: Str,
-  setting: Str,
-  value: Value?,
-) -> Bool {
-  every who: Text {
-    every what: Text {
-      @saved(who, what)
-        == if who == level and what == setting { value } else { earlier.saved(who, what) }
-    }
-  }
-}
-
-pub proof fn never_widens(org: Hierarchy, lower: Text, upper: Text, setting: Text, value: Value) {
-  // Whatever is legal for a level is legal for every level above it.
-  claim if org.is_within(lower, upper) and org.is_legal(lower, setting, value) {
-    org.is_legal(upper, setting, value)
-  }
-
-  shares_ancestors(org.tree, lower, upper)
-}
-
-pub proof fn no_clash_is_missed(org: Hierarchy, level: Text, setting: Text) {
-  decreases org.tree.chart.rank(level) + 1
-
-  // Whoever has no legal value is at or under a level that `clashes` reports.
-  claim if org.has_no_value(level, setting) {
-    any report in org.clashes() {
-      report.setting == setting and org.is_within(level, report.level)
-    }
-  }
-
-  if org.parent(level) is some(above) { no_clash_is_missed(org, above, setting) }
-}
-
-pub proof fn nobody_is_under_themselves(org: Hierarchy, level: Text) {
-  claim if org.parent(level) is some(above) {
-    org.has_level(above) and not org.is_within(above, level)
-  }
-
-  if org.parent(level) is some(above) { ancestors_come_first(org.tree, above, level) }
 }

@@ -186,22 +186,3 @@ spec fn Entry.is_without(self, earlier: Entry, levels: [Text]) -> Bool {
     if levels.has(level) { @has_nothing_of(level) } else { @agrees_with(earlier, level) }
   }
 }
-
-// A hierarchy that has been reorganized answers as one that was built afresh in its shape.
-pub proof fn history_is_forgotten(org: Hierarchy, afresh: Hierarchy, level: Text, setting: Text) {
-  require org.knows(level, setting), org.keeps_levels_of(afresh)
-  require every who: Text {
-    org.has_level(who) == afresh.has_level(who) and org.parent(who) == afresh.parent(who)
-  }
-
-  claim org.outcome(level, setting) == afresh.outcome(level, setting)
-  claim if org.rules(level, setting) returns ours and afresh.rules(level, setting) returns theirs {
-    ours == theirs
-  }
-
-  parents_decide_path(org.tree, afresh.tree, level)
-  outcome_follows_path(afresh, level, setting)
-  path_decides(org.entries[setting], afresh.entries[setting], org.chart(), level)
-  rules_follow_path(org.tree, org.entries[setting].rulebook, level)
-  rules_follow_path(afresh.tree, afresh.entries[setting].rulebook, level)
-}
