@@ -121,47 +121,14 @@ pub fn Hierarchy.apply(edit self, level: Str, setting: Str, change: Change) fail
   claim if succeeds { @is_after(old self, level, setting, change) }
 
   // Each level gets what `preview` works out for it.
-  claim if succeeds {
-    (old @entries)[setting].proposal(level, change) returns proposed and every who: Text {
-      @outcome(who, setting) == (old self).outcome_under(proposed, who, setting)
-    }
-  }
+  claim if succeeds { @has_outcomes_previewed_by(old self, level, setting, change) }
 
   // A change that leaves the same restrictions in force alters nobody's value or explanation.
-  claim if (every rule: Rule { @imposes(setting, rule) == (old self).imposes(setting, rule) }) {
-    every who: Text { @outcome(who, setting) == (old self).outcome(who, setting) }
-  }
-
-  claim every other: Text {
-    if fails or other != setting { identical(@entries.get(other), (old @entries).get(other)) }
-  }
+  claim if @imposes_same_as(old self, setting) { @has_outcomes_of(old self, setting) }
 
   edit entry = @entry(level, setting)
   entry.rulebook.apply(entry.setting.kind, level, change)
-  prove every who: Text {
-    @wanted_by(who, setting) == (old self).wanted_by(who, setting)
-  } by {
-    rules_leave_wishes_alone(self, old self, who, setting)
-  }
-
-  prove every who: Text {
-    if (old @entries)[setting].proposal(level, change) returns proposed {
-      @outcome(who, setting) == (old self).outcome_under(proposed, who, setting)
-    }
-  } by {
-    if (old @entries)[setting].proposal(level, change) returns proposed {
-      change_is_foreseen(self, old self, proposed, setting, who)
-    }
-  }
-
-  spec (earlier, later) = ((old @entries)[setting].rulebook, @entries[setting].rulebook)
-  prove every who: Text {
-    if later.imposed_by(level) == earlier.imposed_by(level) {
-      later.rules_for(@tree, who) == earlier.rules_for(@tree, who)
-    }
-  } by {
-    other_branches_keep_their_rules(@tree, later, earlier, level, who)
-  }
+  proof only_the_rules_differ(self, old self, level, setting, change)
 }
 
 pub fn Hierarchy.restrict(edit self, level: Str, setting: Str, take restriction: Restriction)

@@ -81,6 +81,28 @@ pub spec fn Hierarchy.is_after(
     }
 }
 
+spec fn Hierarchy.imposes_same_as(self, other: Hierarchy, setting: Str) -> Bool {
+  every rule: Rule { @imposes(setting, rule) == other.imposes(setting, rule) }
+}
+
+spec fn Hierarchy.has_outcomes_of(self, other: Hierarchy, setting: Str) -> Bool {
+  every who: Text { @outcome(who, setting) == other.outcome(who, setting) }
+}
+
+spec fn Hierarchy.has_outcomes_previewed_by(
+  self,
+  earlier: Hierarchy,
+  level: Str,
+  setting: Str,
+  change: Change,
+) -> Bool {
+  earlier.entries.get(setting) is some(entry)
+    and entry.proposal(level, change) returns proposed
+    and every who: Text {
+      @outcome(who, setting) == earlier.outcome_under(proposed, who, setting)
+    }
+}
+
 pub spec fn Hierarchy.saved(self, level: Str, setting: Str) -> Value? {
   @entries.get(setting)?.preferences.get(level)
 }

@@ -140,6 +140,55 @@ proof fn change_is_foreseen(
   edition_follows_path(org.tree, org.entries[setting].rulebook, proposed, level)
 }
 
+// What `apply` claims of everyone's outcomes follows from what it did to the one rulebook.
+proof fn only_the_rules_differ(
+  org: Hierarchy,
+  earlier: Hierarchy,
+  level: Str,
+  setting: Str,
+  change: Change,
+) {
+  require org.is_after(earlier, level, setting, change), identical(org.tree, earlier.tree)
+  require identical(org.declared(setting), earlier.declared(setting))
+  require every who: Text { org.saved(who, setting) == earlier.saved(who, setting) }
+
+  spec (before, after) = (earlier.entries[setting].rulebook, org.entries[setting].rulebook)
+
+  claim if earlier.entries[setting].proposal(level, change) returns proposed {
+    every who: Text {
+      org.outcome(who, setting) == earlier.outcome_under(proposed, who, setting)
+    }
+  }
+
+  claim if after.imposed_by(level) == before.imposed_by(level) {
+    org.has_outcomes_of(earlier, setting)
+  }
+
+  prove every who: Text {
+    org.wanted_by(who, setting) == earlier.wanted_by(who, setting)
+  } by {
+    rules_leave_wishes_alone(org, earlier, who, setting)
+  }
+
+  prove every who: Text {
+    if earlier.entries[setting].proposal(level, change) returns proposed {
+      org.outcome(who, setting) == earlier.outcome_under(proposed, who, setting)
+    }
+  } by {
+    if earlier.entries[setting].proposal(level, change) returns proposed {
+      change_is_foreseen(org, earlier, proposed, setting, who)
+    }
+  }
+
+  prove every who: Text {
+    if after.imposed_by(level) == before.imposed_by(level) {
+      after.rules_for(org.tree, who) == before.rules_for(org.tree, who)
+    }
+  } by {
+    other_branches_keep_their_rules(org.tree, after, before, level, who)
+  }
+}
+
 proof fn path_decides(a: Entry, b: Entry, chart: Chart, level: Str) {
   require chart.has(level), identical(a.setting, b.setting)
   require every who: Text {
