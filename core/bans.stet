@@ -1,4 +1,4 @@
-// A set of banned members that's cheap to copy and add to, since Limits keeps one for every rule.
+// A set of banned members that's cheap to copy and add to, since Stages keeps one for every rule.
 
 // The members are spread over shared sets. Each is over twice the size of the next, so there are
 // only a few to look in, and adding a member seldom copies a large one.

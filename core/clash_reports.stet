@@ -75,15 +75,16 @@ fn Hierarchy.clash_starting_at(self, level: Str, setting: Str) -> Clash? {
   rules = entry.rulebook.rules_along(@tree.chain(level))
   proof rules_follow_path(@tree, entry.rulebook, level)
   proof rules_decide_legality(self, level, setting)
-  _ = Limits.of_checked(entry.setting, rules) catch clash {
-    proof closest_is_inherited(self, level, setting)
-    proof highest_clash_spares_heirs(self, level, setting, clash)
+  stages = Stages.new(entry.setting).with_all(rules)
+  prove if stages.clash is none { entry.setting.kind.is_legal(stages.left().example(), rules) }
 
-    // A clash that doesn't involve this level is reported higher up.
-    if clash.levels().has(level) { return clash }
-    proof clash_is_inherited(self, level, setting, clash)
-  }
+  clash = (try stages.clash).value
+  proof closest_is_inherited(self, level, setting)
+  proof highest_clash_spares_heirs(self, level, setting, clash)
 
+  // A clash that doesn't involve this level is reported higher up.
+  if clash.levels().has(level) { return clash }
+  proof clash_is_inherited(self, level, setting, clash)
   none
 }
 

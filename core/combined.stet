@@ -1,5 +1,6 @@
 // A setting's restrictions from a whole chain of levels, combined once for any number of
-// preferences.
+// preferences. Stages does the combining and the resolving. Limits is what a caller gets: it always
+// has a legal value, and adds what a form needs to offer one.
 
 import ./allowed { Allowed }
 import ./clash { Clash, are_contradictory }
@@ -62,6 +63,7 @@ pub fn Limits.allowed(self) -> read Allowed {
 pub fn Limits.banned(self) -> Set<Text> {
   claim every member: Text { result.has(member) == is_banned_by(member, @rules) }
 
+  // The stages' Bans can't answer this. It doesn't keep the order, and a forced list has none.
   var banned = Set<Text>()
   for rule in @rules {
     if rule.restriction is :ban_members(members) { banned.extend(members) }

@@ -3,7 +3,7 @@
 import ./bans { Bans }
 
 // The lists that have every required member, no banned one, and none from outside the pool, if
-// there's a pool. The pool and the bans are shared, since they may be long, and Limits keeps one of
+// there's a pool. The pool and the bans are shared, since they may be long, and Stages keeps one of
 // these for every rule.
 pub type Lists {
   pub readonly required: Set<Text>,

@@ -123,9 +123,15 @@ pub fn Stages.resolve(self, wanted: Value) -> Resolution fails Problem {
       left.has(value) == (@stages[at].has(value) and rule.restriction.has(value))
     }
 
-    // The rules above permit the value, so this rule and `left` agree on it.
-    verdict = rule.restriction.quick_verdict(resolution.value, index)
-    if verdict else left.permits(resolution.value) { continue }
+    // The rules above permit the value, so this rule and `left` agree on it, and either may be
+    // asked. A rule that's shorter than the list is asked, which saves a pass over the list.
+    // Otherwise `left` is, which saves a pass over the rule.
+    is_permitted = match rule.restriction.quick_verdict(resolution.value, index) {
+      some(verdict) => verdict
+      none => left.permits(resolution.value)
+    }
+
+    if is_permitted { continue }
 
     // This starts again from the preference, since rounding an adjusted value would let it drift.
     to = replacement(@setting, left, wanted)
