@@ -1,4 +1,4 @@
-// Works out who a change would affect, without making it.
+// Works out who a change would affect, without making it. survey.stet walks through an example.
 
 part of hierarchy
 
@@ -105,7 +105,7 @@ spec fn Entry.outcome_under(self, edition: Edition, chain: [Text]) -> Outcome? {
   outcome_of(@setting, edition.along(chain), @last_saved(chain))
 }
 
-// Whether these are just the levels whose value would be different under the proposed rulebook.
+// Whether these are just the levels whose value would be different under the proposed edition.
 spec fn Hierarchy.are_impacts(self, impacts: [Impact], setting: Str, proposed: Edition) -> Bool {
   (every impact in impacts { @is_impact(impact, setting, proposed) }) and every level: Text {
     if @is_affected(level, setting, proposed) {

@@ -125,6 +125,7 @@ fn Case.is_untouched(self, before: Scene, after: Scene) -> Bool {
     and before.entry.wish_of(@before.wisher) == after.entry.wish_of(@after.wisher)
 }
 
+// Works through the agenda, on both sides of the change.
 type Survey { before: Side, after: Side }
   claim every method {
     @is_between((old self).before.shelf.scene, (old self).after.shelf.scene)

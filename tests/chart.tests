@@ -1,4 +1,4 @@
-// A slow model of who is under whom, which takes each step in the ticket's words.
+// A slow model of who is under whom, which takes each step as README.md describes it.
 
 import limits { Reason, Step }
 

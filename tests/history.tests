@@ -27,7 +27,13 @@ type Action =
   | reorganize(List<StepSeed>, skips_refused: Bool)  // Most long lists would be refused.
   | blunder(Mistake, RestrictionSeed)
 
-type Mistake = unknown_level | unknown_setting | wrong_kind | unknown_option | unknown_rule | move
+type Mistake =
+  | unknown_level
+  | unknown_setting
+  | wrong_kind
+  | unknown_option
+  | unknown_rule
+  | duplicate_level
 
 type StepKind = move | promote | remove | merge
 
@@ -228,7 +234,7 @@ fn blunder(edit org: Hierarchy, book: Book, level: Str, mistake: Mistake, seed: 
       expect_refused(edit org, level, setting, :lift(lifted), :unknown_rule(rule))
       expect_refused(edit org, level, setting, :replace(lifted, restriction), :unknown_rule(rule))
     }
-    :move => {
+    :duplicate_level => {
       expect org.add_level(level, under: none) fails :duplicate_level(_)
       expect org.add_level(level, under: "b") fails :duplicate_level(_)
     }

@@ -232,12 +232,12 @@ proof fn outcome_is_foreseen(org: Hierarchy, earlier: Hierarchy, level: Str, set
   }
 }
 
-proof fn only_sources_matter(rulebook: Edition, chain: [Text]) {
+proof fn only_sources_matter(edition: Edition, chain: [Text]) {
   decreases chain.size
-  claim rulebook.along(chain.filter(level => not rulebook.imposed_by(level).is_empty()))
-    == rulebook.along(chain)
+  claim edition.along(chain.filter(level => not edition.imposed_by(level).is_empty()))
+    == edition.along(chain)
 
-  if not chain.is_empty() { only_sources_matter(rulebook, chain[..chain.size - 1]) }
+  if not chain.is_empty() { only_sources_matter(edition, chain[..chain.size - 1]) }
 }
 
 proof fn parents_decide_path(a: Tree, b: Tree, level: Str) {
