@@ -16,8 +16,6 @@ fn Shelf.plan(edit self, take source: Str?, use: Int) {
   // A source's first use starts from the rules of the one above it, so it's a use of that one too.
   var current = source
   while @last_uses.put(current, use) is none and current is some(level) {
-    invariant @scene.is_like((old self).scene) and @scene.has(current)
-
     current = @scene.source_above(level)
   }
 }

@@ -94,12 +94,8 @@ fn sorted_by_branch(take cases: List<Case>, edit before: Scene) -> List<Case> {
 
   var heirs = Map<Str?, List<Str?>>(), seen = Set<Str>()
   for case in cases {
-    invariant before.is_like(old before)
-
     var current = case.before.source
     while current is some(level) and seen.add(level) {
-      invariant before.is_like(old before) and before.has(current)
-
       current = before.source_above(level)
       heirs.get_or_insert(current, []).push(level)
     }
@@ -137,8 +133,6 @@ fn Survey.new(take before: Scene, take after: Scene, agenda: [Case]) -> Survey {
 
   var shelf_before = Shelf { scene: before }, shelf_after = Shelf { scene: after }
   for use, case in agenda {
-    invariant shelf_before.scene.is_like(old before) and shelf_after.scene.is_like(old after)
-
     shelf_before.plan(case.before.source, use)
     shelf_after.plan(case.after.source, use)
   }

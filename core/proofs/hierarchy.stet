@@ -13,6 +13,7 @@ proof fn closest_is_inherited(org: Hierarchy, level: Str, setting: Str) {
 proof fn rules_follow_path(tree: Tree, rulebook: Rulebook, level: Str) {
   claim rulebook.unchanged().along(tree.path(level)) == rulebook.rules_for(tree, level)
 
+  // It's the next lemma, for the edition that changes nothing.
   edition_follows_path(tree, rulebook, rulebook.unchanged(), level)
 }
 
