@@ -3,7 +3,7 @@
 
 import limits { Limits, ListPolicy, Restriction, Rule, Setting, Value }
 import tasks
-import /bench/common { numbered }
+import ../../bench/common { numbered }
 
 test "a long forced list is checked against a long pool below it" {
   items = numbered("item ", 200_000)

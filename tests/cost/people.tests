@@ -3,7 +3,7 @@
 
 import limits { Change, Hierarchy, Restriction, Setting, Step, Value }
 import tasks
-import /bench/common { numbered }
+import ../../bench/common { numbered }
 
 const people = 2_000
 

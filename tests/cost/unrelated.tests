@@ -2,7 +2,7 @@
 // for them each time goes over a test's time limit.
 
 import limits { Change, Hierarchy, Restriction }
-import /bench/common { numbered }
+import ../../bench/common { numbered }
 import ../acme { acme }
 
 fn two_companies() -> Hierarchy {
